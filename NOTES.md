@@ -1,0 +1,14 @@
+# Notes
+
+## Open questions
+- Does a row that reaches the target, but differs in a locked cell, count as a solution for hints?
+  We say no, since the player could never make that row.
+
+## Rules that must always hold
+1. Every puzzle can be solved without changing a locked cell.
+2. Any starting row that reaches the target wins, and no other row does.
+3. Until I've won there's always a hint, and it names a flip that brings me closer to my nearest solution.
+4. A locked cell never changes, and a flip changes only the cell that I chose.
+5. Each generation follows from the one above it just as the chart says, with off cells beyond both edges.
+6. The cells marked in red are exactly those that miss the target.
+7. No puzzle is already solved when I get it.

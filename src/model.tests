@@ -1,0 +1,32 @@
+// A slow, plain version of the game for tests to compare with. Its rows are text, such as "#..#",
+// and it calls none of the program's code.
+
+pub fn bits(cells: Str) -> u16 {
+  var number = 0
+  for cell in reverse cells.bytes { number = 2 * number + Int(cell == '#') }
+  u16(number)
+}
+
+pub fn picture(number: Int, width: Int) -> Text {
+  var cells = ""
+  for column in 0..width {
+    cells.add(if number / 2.pow(column) % 2 == 1 { "#" } else { "." })
+  }
+
+  cells
+}
+
+// A rule's binary digits give the outcomes for these, in this order.
+const neighborhoods = ["###", "##.", "#.#", "#..", ".##", ".#.", "..#", "..."]
+
+pub fn step(rule: u8, cells: Str) -> Text {
+  outcomes = rule.to_radix(2, 8)
+  padded = ".{cells}."
+  var next = ""
+  for column in 0..cells.size {
+    at = neighborhoods.find(padded[column..column + 3]) else panic("cells are # or .")
+    next.add(if outcomes[at] == '1' { "#" } else { "." })
+  }
+
+  next
+}

@@ -47,3 +47,28 @@ pub fn next_generation(rule: Rule, width: Width, row: Row) -> Row {
 fn cells_that_are(row: Row, on: Bool) -> Row {
   if on { row } else { ~row }
 }
+
+pub type Generations = Int where it >= 1
+pub data Automaton { rule: Rule, width: Width, generations: Generations }
+
+// Returns the row that's `steps` generations below `start`.
+pub fn Automaton.generation(self, start: Row, steps: Int) -> Row {
+  require steps >= 0
+  claim result == stepped(@rule, @width, start, steps)
+
+  var row = start
+  for done in 0..steps {
+    invariant row == stepped(@rule, @width, start, done)
+
+    row = next_generation(@rule, @width, row)
+  }
+
+  row
+}
+
+pub fn Automaton.outcome(self, start: Row) -> Row { @generation(start, @generations) }
+
+spec fn stepped(rule: Rule, width: Width, start: Row, steps: Int) -> Row {
+  if steps <= 0 { return start }
+  next_generation(rule, width, stepped(rule, width, start, steps - 1))
+}

@@ -30,3 +30,9 @@ pub fn step(rule: u8, cells: Str) -> Text {
 
   next
 }
+
+pub fn run(rule: u8, generations: Int, start: Str) -> Text {
+  var cells = "{start}"
+  for _ in 0..generations { cells = step(rule, cells) }
+  cells
+}

@@ -1,0 +1,43 @@
+// A target for an automaton to reach, and the cells of the starting row that can't be changed.
+import ./automaton { Automaton }
+import ./rows { Column, Row, all_on, is_on, max_width }
+
+pub type Puzzle {
+  pub readonly automaton: Automaton,
+  pub readonly target: Row,
+  pub readonly locked: Row,
+  // The row that the player is given.
+  pub readonly opening: Row,
+}
+  // Every puzzle can be solved without changing a locked cell.
+  claim any row: Row { @is_solution(row) }
+
+// Makes a puzzle that `solution` solves. That row isn't kept, so nothing can favor it over another.
+pub fn Puzzle.new(automaton: Automaton, solution: Row, locked: Row) -> Puzzle {
+  row = solution & all_on(automaton.width)
+  Puzzle { automaton, target: automaton.outcome(row), locked, opening: row & locked }
+}
+
+pub fn Puzzle.can_flip(self, column: Column) -> Bool {
+  column < @automaton.width and not is_on(@locked, column)
+}
+
+// Returns whether flips can turn the opening row into this one.
+pub fn Puzzle.allows(self, row: Row) -> Bool {
+  claim result == every column in 0..max_width {
+    @can_flip(column) or is_on(row, column) == is_on(@opening, column)
+  }
+
+  ((row ^ @opening) & (@locked | ~all_on(@automaton.width))) == 0
+}
+
+pub fn Puzzle.is_reached_by(self, row: Row) -> Bool { @automaton.outcome(row) == @target }
+
+pub fn Puzzle.is_solution(self, row: Row) -> Bool { @allows(row) and @is_reached_by(row) }
+
+// Returns the columns in which the last generation differs from the target.
+pub fn Puzzle.misses(self, row: Row) -> Row {
+  claim (result == 0) == @is_reached_by(row)
+
+  @automaton.outcome(row) ^ @target
+}

@@ -36,3 +36,22 @@ pub fn run(rule: u8, generations: Int, start: Str) -> Text {
   for _ in 0..generations { cells = step(rule, cells) }
   cells
 }
+
+// Returns the fewest flips that take `start` to a row that reaches `target`. A "#" in `locked`
+// marks a cell that can't be flipped.
+pub fn fewest_flips(rule: u8, generations: Int, start: Str, locked: Str, target: Str) -> Int? {
+  var counts = List<Int>()
+  for number in 0..2.pow(start.size) {
+    cells = picture(number, start.size)
+    var flips = List<Int>()
+    for column in 0..start.size {
+      if cells[column] != start[column] { flips.push(column) }
+    }
+
+    if flips.all(column => locked[column] == '.') and run(rule, generations, cells) == target {
+      counts.push(flips.size)
+    }
+  }
+
+  counts.min()
+}

@@ -1,0 +1,28 @@
+test "each level is larger than the one before, and easier in no way" {
+  level = each(2..=last_level)
+  before = difficulty_of(level - 1)
+  after = difficulty_of(level)
+  added_width = after.automaton.width - before.automaton.width
+  added_generations = after.automaton.generations - before.automaton.generations
+  expect added_width >= 0 and added_generations >= 0 and added_width + added_generations > 0
+  expect after.locks >= before.locks and after.min_flips >= before.min_flips
+}
+
+test "every level deals a puzzle of its own size, with its locks on the board" (seed: u32) {
+  var rng = random.new(seed)
+  for level in 1..=last_level {
+    difficulty = difficulty_of(level)
+    puzzle = deal(level, edit rng)
+    expect puzzle.automaton == difficulty.automaton
+    expect puzzle.locked.count_ones() == difficulty.locks
+    expect puzzle.locked.bit_width() <= difficulty.automaton.width
+    expect puzzle.misses(puzzle.opening) != 0
+  }
+}
+
+test "a level has a variety of targets" {
+  level = each(1..=last_level)
+  var rng = random.new(1), targets = Set<Row>()
+  for _ in 0..20 { _ = targets.add(deal(level, edit rng).target) }
+  expect targets.size >= 4
+}

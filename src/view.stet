@@ -3,6 +3,8 @@ import extra/term_ui as ui
 import extra/tui { Style }
 import ./app { App }
 import ./board
+import ./chart
+import ./game { Game }
 import ./levels { last_level }
 
 // The largest puzzle fits in this, along with every message.
@@ -19,7 +21,7 @@ pub fn show(edit app: App) {
     } else {
       handle_keys(edit app)
       header(app)
-      ui.canvas((edit frame) => board.draw(edit frame, app.game()))
+      board_and_chart(app.game())
       status_line(app)
       ui.label(key_help, style: Style { dim: true })
     }
@@ -44,6 +46,15 @@ fn header(app: App) {
     ui.label("Find the Starting Row", style: Style { bold: true })
     ui.spacer()
     ui.label("Puzzle {app.level} of {last_level}, {app.solved_count()} solved")
+  })
+}
+
+fn board_and_chart(game: Game) {
+  ui.row(gap: 1, () => {
+    ui.canvas((edit frame) => board.draw(edit frame, game))
+    ui.panel("Rule {game.puzzle.automaton.rule}", width: :fit, () => {
+      ui.canvas(width: :fixed(chart.columns), (edit frame) => chart.draw(edit frame, game))
+    })
   })
 }
 

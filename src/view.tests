@@ -63,6 +63,12 @@ test "a locked cell says why it doesn't flip" {
   expect before.contains("Cell {column + 1} is locked") and player.press(" ") == before
 }
 
+test "the whole chart fits beside the largest puzzle" {
+  var player = Player()
+  screen = player.press("p")
+  expect screen.contains(each("Rule 30", "·│ always off", "#  locked"))
+}
+
 test "a terminal that's too small pauses the game, and q still quits" {
   var player = Player()
   before = player.press("p")

@@ -48,6 +48,11 @@ fn Layout.cell_center(self, column: Int) -> Int { @cell_left(column) + (@pitch -
 
 fn Layout.middle_line(self, top: Int) -> Int { top + (@cell_height - 1) / 2 }
 
+// Over the narrowest cells, two-digit numbers would run together, so every other one is left out.
+fn Layout.has_room_to_number(self, column: Int) -> Bool {
+  @pitch > 2 or column < 9 or column % 2 == 0
+}
+
 pub fn draw(edit frame: Frame, game: Game) {
   automaton = game.puzzle.automaton
   layout = Layout(frame, automaton.width, automaton.generations)
@@ -110,7 +115,7 @@ fn draw_marks(edit frame: Frame, layout: Layout, game: Game) {
     center = layout.cell_center(column)
     if column == game.cursor {
       frame.put(center, 0, "▼", Style { bold: true })
-    } else {
+    } else if layout.has_room_to_number(column) {
       frame.put(center, 0, "{column + 1}", faint)
     }
 

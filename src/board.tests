@@ -22,6 +22,11 @@ test "a small board shows the cursor, the locks, the edges and the misses" {
   ]
 }
 
+test "the numbers over a narrow board stay apart" {
+  puzzle = Puzzle(Automaton { rule: 90, width: 16, generations: 2 }, 1, locked: 0)
+  expect drawn(Game(puzzle), (55, 17)).text().lines()[0].trim() == "▼ 2 3 4 5 6 7 8 9   11  13  15"
+}
+
 data SeenRow { on: Text = "", red: Text = "" }
 
 // Reads the board as a player would: a row is what's between two walls, and spaces divide its

@@ -4,8 +4,13 @@ import random { Rng }
 import ./game { Game }
 import ./levels { Level, deal, last_level }
 
-pub type App { pub readonly level: Level = 1, games: List<Game>, rng: Rng }
-  where games.size == last_level
+pub type App {
+  pub readonly level: Level = 1,
+  // How many generations down the latest flip's highlight has spread.
+  pub readonly fan_depth: Int = 0,
+  games: List<Game>,
+  rng: Rng,
+} where games.size == last_level
 
 pub fn App.new(seed: Int) -> App {
   var rng = random.new(seed)
@@ -16,6 +21,16 @@ pub fn App.new(seed: Int) -> App {
 pub fn App.game(self) -> edit Game { @games[@level - 1] }
 
 pub fn App.solved_count(self) -> Int { @games.count(game => game.is_won()) }
+
+pub fn App.flip(edit self) {
+  before = @game().row
+  @game().flip()
+  if @game().row != before { @fan_depth = 0 }
+}
+
+pub fn App.is_fanning(self) -> Bool { @fan_depth < @game().puzzle.automaton.generations }
+
+pub fn App.spread_fan(edit self) { @fan_depth += 1 }
 
 // After the last puzzle comes the first.
 pub fn App.next_puzzle(edit self) {

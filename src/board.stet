@@ -7,6 +7,7 @@ import ./rows { Column, is_on }
 const faint = Style { dim: true }
 const start_style = Style { color: :cyan }
 const generation_style = Style { color: :blue }
+const changed_style = Style { color: :yellow }
 const target_style = Style {}
 pub const miss_style = Style { color: :red }
 pub const match_style = Style { color: :green }
@@ -19,7 +20,7 @@ const label_columns = 7
 const max_pitch = 9
 
 // A cell that's off is just a dot, unless it has to stand out.
-type Look = solid(Style) | shaded(Style) | dot(Style)
+type Look = solid(Style) | shaded(Style) | dot | ring
 
 // Where things go, in the frame's characters. `pitch` is the distance from one cell to the next.
 data Layout { left: Int, width: Int, pitch: Int, cell_height: Int, last_top: Int, target_top: Int }
@@ -53,13 +54,14 @@ fn Layout.has_room_to_number(self, column: Int) -> Bool {
   @pitch > 2 or column < 9 or column % 2 == 0
 }
 
-pub fn draw(edit frame: Frame, game: Game) {
+// What the latest flip changed is highlighted, down as far as the generation `fan_depth`.
+pub fn draw(edit frame: Frame, game: Game, fan_depth: Int) {
   automaton = game.puzzle.automaton
   layout = Layout(frame, automaton.width, automaton.generations)
   for depth in 0..=automaton.generations {
     top = 1 + depth * (layout.last_top - 1) / automaton.generations
     label = if depth == 0 { "start" } else { "{depth}" }
-    draw_row(edit frame, layout, top, label, column => look_of(game, depth, column))
+    draw_row(edit frame, layout, top, label, column => look_of(game, fan_depth, depth, column))
   }
 
   draw_row(edit frame, layout, layout.target_top, "target", column => {
@@ -69,17 +71,22 @@ pub fn draw(edit frame: Frame, game: Game) {
   draw_marks(edit frame, layout, game)
 }
 
-fn look_of(game: Game, depth: Int, column: Column) -> Look {
+fn look_of(game: Game, fan_depth: Int, depth: Int, column: Column) -> Look {
   automaton = game.puzzle.automaton
   on = is_on(automaton.generation(game.row, depth), column)
   if depth == 0 { return plain_look(on, start_style) }
-  if depth < automaton.generations { return plain_look(on, generation_style) }
-  if not is_on(game.misses(), column) { return plain_look(on, match_style) }
-  if on { :solid(miss_style) } else { :shaded(miss_style) }
+  if depth == automaton.generations {
+    if not is_on(game.misses(), column) { return plain_look(on, match_style) }
+    return if on { :solid(miss_style) } else { :shaded(miss_style) }
+  }
+
+  was_on = is_on(automaton.generation(game.previous_row, depth), column)
+  if on == was_on or depth > fan_depth { return plain_look(on, generation_style) }
+  if on { :solid(changed_style) } else { :ring }
 }
 
 fn plain_look(on: Bool, style: Style) -> Look {
-  if on { :solid(style) } else { :dot(faint) }
+  if on { :solid(style) } else { :dot }
 }
 
 fn draw_row(edit frame: Frame, layout: Layout, top: Int, label: Str, look: fn(Column) -> Look) {
@@ -94,7 +101,8 @@ fn draw_row(edit frame: Frame, layout: Layout, top: Int, label: Str, look: fn(Co
 fn draw_cell(edit frame: Frame, layout: Layout, top: Int, column: Column, look: Look) {
   left = layout.cell_left(column)
   match look {
-    :dot(style) => frame.put(layout.cell_center(column), layout.middle_line(top), "·", style)
+    :dot => frame.put(layout.cell_center(column), layout.middle_line(top), "·", faint)
+    :ring => frame.put(layout.cell_center(column), layout.middle_line(top), "○", changed_style)
     :shaded(style) => for line in 0..layout.cell_height {
       frame.put(left, top + line, "░".repeat(layout.pitch - 1), style)
     }

@@ -4,9 +4,9 @@ import ./levels { Level }
 import ./model { bits, picture }
 import ./puzzle { Puzzle }
 
-fn drawn(game: Game, size: (Int, Int)) -> Frame {
+fn drawn(game: Game, size: (Int, Int), fan_depth: Int = 0) -> Frame {
   var frame = Frame.new(size)
-  draw(edit frame, game)
+  draw(edit frame, game, fan_depth)
   frame
 }
 
@@ -25,6 +25,21 @@ test "a small board shows the cursor, the locks, the edges and the misses" {
 test "the numbers over a narrow board stay apart" {
   puzzle = Puzzle(Automaton { rule: 90, width: 16, generations: 2 }, 1, locked: 0)
   expect drawn(Game(puzzle), (55, 17)).text().lines()[0].trim() == "▼ 2 3 4 5 6 7 8 9   11  13  15"
+}
+
+fn yellow_by_line(frame: Frame) -> List<Text> {
+  frame.runs()
+    .map(runs => runs.filter(run => run.style.color is :yellow).map(run => run.text).join(""))
+}
+
+test "what a flip changed is yellow, as far down as the fan has spread" {
+  var game =
+    Game(Puzzle(Automaton { rule: 90, width: 5, generations: 3 }, bits(".#..."), locked: 0))
+  game.flip()
+  expect yellow_by_line(drawn(game, (22, 7), fan_depth: 1)) == ["", "", "▇", "", "", "", ""]
+  expect yellow_by_line(drawn(game, (22, 7), fan_depth: 3)) == ["", "", "▇", "▇▇", "", "", ""]
+  game.flip()
+  expect yellow_by_line(drawn(game, (22, 7), fan_depth: 3)) == ["", "", "○", "○○", "", "", ""]
 }
 
 data SeenRow { on: Text = "", red: Text = "" }
@@ -60,6 +75,7 @@ test "the board shows the plain version's generations, and just the misses are r
   flips: u16,
   extra_columns: u8,
   extra_rows: u8,
+  fan_depth: u8,
 ) {
   var rng = random.new(seed)
   var game = Game(levels.deal(level, edit rng))
@@ -77,5 +93,6 @@ test "the board shows the plain version's generations, and just the misses are r
 
   expected[generations].red = picture(bits(expected[generations].on) ^ bits(target), width)
   expected.push(SeenRow { on: target, red: no_red })
-  expect seen_rows(drawn(game, (60 + Int(extra_columns), 17 + Int(extra_rows)))) == expected
+  expect seen_rows(drawn(game, (55 + Int(extra_columns), 17 + Int(extra_rows)), fan_depth))
+    == expected
 }

@@ -6,6 +6,8 @@ import ./rows { Column, Row, flipped, is_on }
 pub type Game {
   pub readonly puzzle: Puzzle,
   pub readonly row: Row,
+  // The row before the latest flip.
+  pub readonly previous_row: Row,
   pub readonly cursor: Column = 0,
   pub readonly hint: Hint? = none,
   pub readonly flips_made: Int = 0,
@@ -17,7 +19,9 @@ pub type Game {
   // A hint that's showing is never left over from an earlier row.
   claim @hint is none or @hint == hint_for(@puzzle, @row)
 
-pub fn Game.new(puzzle: Puzzle) -> Game { Game { puzzle, row: puzzle.opening } }
+pub fn Game.new(puzzle: Puzzle) -> Game {
+  Game { puzzle, row: puzzle.opening, previous_row: puzzle.opening }
+}
 
 pub fn Game.misses(self) -> Row { @puzzle.misses(@row) }
 
@@ -47,6 +51,7 @@ pub fn Game.flip(edit self) {
   claim @puzzle == old @puzzle and @cursor == old @cursor
 
   if @is_won() or not @puzzle.can_flip(@cursor) { return }
+  @previous_row = @row
   @row = flipped(@row, @cursor)
   @hint = none
   @flips_made += 1

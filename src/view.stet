@@ -11,6 +11,8 @@ import ./levels { last_level }
 const min_columns = 72
 const min_rows = 20
 
+const fan_step = 45ms
+
 // `ui.key_help` would need two lines for these.
 const key_help = "←→ move  space flip  h hint  r restart  n next  p back  d deal  q quit"
 
@@ -20,8 +22,9 @@ pub fn show(edit app: App) {
       ui.text("Enlarge the terminal to {min_columns} by {min_rows}, or press q to quit.")
     } else {
       handle_keys(edit app)
+      if app.is_fanning() and ui.every("fan", fan_step) { app.spread_fan() }
       header(app)
-      board_and_chart(app.game())
+      board_and_chart(app.game(), app.fan_depth)
       status_line(app)
       ui.label(key_help, style: Style { dim: true })
     }
@@ -33,7 +36,7 @@ pub fn show(edit app: App) {
 fn handle_keys(edit app: App) {
   if ui.is_pressed(:left) { app.game().move_left() }
   if ui.is_pressed(:right) { app.game().move_right() }
-  if ui.is_pressed(:char(' ')) { app.game().flip() }
+  if ui.is_pressed(:char(' ')) { app.flip() }
   if ui.is_pressed(:char('h')) { app.game().ask_for_hint() }
   if ui.is_pressed(:char('r')) { app.game().restart() }
   if ui.is_pressed(:char('n')) { app.next_puzzle() }
@@ -49,9 +52,9 @@ fn header(app: App) {
   })
 }
 
-fn board_and_chart(game: Game) {
+fn board_and_chart(game: Game, fan_depth: Int) {
   ui.row(gap: 1, () => {
-    ui.canvas((edit frame) => board.draw(edit frame, game))
+    ui.canvas((edit frame) => board.draw(edit frame, game, fan_depth))
     ui.panel("Rule {game.puzzle.automaton.rule}", width: :fit, () => {
       ui.canvas(width: :fixed(chart.columns), (edit frame) => chart.draw(edit frame, game))
     })

@@ -63,6 +63,20 @@ test "a locked cell says why it doesn't flip" {
   expect before.contains("Cell {column + 1} is locked") and player.press(" ") == before
 }
 
+test "each flip fans downward in steps, and then the screen rests" {
+  var player = Player()
+  for _ in 0..2 {
+    _ = player.press(" ")
+    for depth in 0..3 {
+      expect player.app.fan_depth == depth
+      player.session.advance(fan_step)
+      _ = player.press("")
+    }
+
+    expect player.session.next_timeout() is none
+  }
+}
+
 test "the whole chart fits beside the largest puzzle" {
   var player = Player()
   screen = player.press("p")

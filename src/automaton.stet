@@ -66,7 +66,11 @@ pub fn Automaton.generation(self, start: Row, steps: Int) -> Row {
   row
 }
 
-pub fn Automaton.outcome(self, start: Row) -> Row { @generation(start, @generations) }
+pub fn Automaton.outcome(self, start: Row) -> Row {
+  claim result == stepped(@rule, @width, start, @generations)
+
+  @generation(start, @generations)
+}
 
 spec fn stepped(rule: Rule, width: Width, start: Row, steps: Int) -> Row {
   if steps <= 0 { return start }

@@ -14,6 +14,7 @@ pub type Game {
   pub readonly hints_taken: Int = 0,
 }
   // Locked cells never change.
+  claim (@row & @puzzle.locked) == (@puzzle.opening & @puzzle.locked)
   claim @puzzle.allows(@row)
   claim @cursor < @puzzle.automaton.width
   // A hint that's showing is never left over from an earlier row.

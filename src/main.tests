@@ -36,3 +36,20 @@ test "it says so if there's no terminal" {
   Terminal.attached = false
   expect main() == 1 and Log.lines.any(line => line.contains("can't use the terminal"))
 }
+
+// Returns all that's drawn while the player looks at the largest puzzle.
+fn output_with_seed(seed: Str) -> List<u8> {
+  Env.arguments = ["--seed", seed]
+  Stdout.out.clear()
+  Stdin.after(1s, "p")
+  Stdin.after(2s, "q")
+  _ = main()
+  Stdout.out
+}
+
+test "a seed deals the same puzzles each time" {
+  run_as_written()
+  first = output_with_seed("7")
+  expect output_with_seed("7") == first
+  expect output_with_seed("8") != first
+}

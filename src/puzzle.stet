@@ -38,6 +38,9 @@ pub fn Puzzle.is_solution(self, row: Row) -> Bool { @allows(row) and @is_reached
 // Returns the columns in which the last generation differs from the target.
 pub fn Puzzle.misses(self, row: Row) -> Row {
   claim (result == 0) == @is_reached_by(row)
+  claim every column: Column {
+    is_on(result, column) == (is_on(@automaton.outcome(row), column) != is_on(@target, column))
+  }
 
   @automaton.outcome(row) ^ @target
 }

@@ -1,6 +1,4 @@
-// Types into the built program, PROGRAM, on a terminal of its own, and checks what it draws.
-//
-// Keep this to starting, a key or two and quitting. Test whole screens with a ui.Session.
+// Solves the largest puzzle by its hints in the built program, PROGRAM, on a terminal of its own.
 import exec
 import net
 import settings
@@ -25,13 +23,17 @@ fn main() {
     input_permit: exec.any_input(),
   }
 
-  // To pass arguments, write "{program} ARG" in place of `program`.
   :started(child) = exec.start(program, options) else panic("it didn't start")
   terminal = Exec.stream(child, :input) else panic("it has no terminal")
   var screen = tui.Pane.new(80, 24, 0)
   wait_for(terminal, edit screen, "Puzzle 1 of 12")
-  terminal.add("h".bytes)
+  terminal.add("ph".bytes)
   wait_for(terminal, edit screen, "Hint: flip cell")
+
+  // Twelve cells aren't locked, so no solution is further away than that.
+  terminal.add("h ".repeat(12).bytes)
+  wait_for(terminal, edit screen, "Solved in")
+  wait_for(terminal, edit screen, "Puzzle 12 of 12, 1 solved")
   terminal.add("q".bytes)
 
   // Read to the end, since it can't end while the terminal's buffer is full.

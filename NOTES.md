@@ -12,3 +12,13 @@
 5. Each generation follows from the one above it just as the chart says, with off cells beyond both edges.
 6. The cells marked in red are exactly those that miss the target.
 7. No puzzle is already solved when I get it.
+
+## Other rules
+- Any puzzle can be played at any time, and each keeps its progress. After the last comes the first.
+- Nothing is saved when the program ends.
+- A puzzle opens with all its unlocked cells off, at least 2 flips from a solution at the first level and 5 at the last.
+- A solved puzzle takes no more flips. Restarting it or dealing again makes it unsolved, and resets its counts of flips and hints.
+- A hint names the leftmost cell that differs from a nearest solution. Asking again before a flip doesn't count as another hint.
+- A hint goes by flips, so following one can turn more cells red for a while.
+- The cursor stops at the ends of the row, and can rest on a locked cell.
+- While the terminal is too small, the game's only key is q.

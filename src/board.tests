@@ -1,8 +1,9 @@
 import random
 import ./automaton { Automaton }
-import ./levels { Level }
+import ./levels { Level, last_level }
 import ./model { bits, picture }
 import ./puzzle { Puzzle }
+import ./screen
 
 fn drawn(game: Game, size: (Int, Int), fan_depth: Int = 0) -> Frame {
   var frame = Frame.new(size)
@@ -42,57 +43,66 @@ test "what a flip changed is yellow, as far down as the fan has spread" {
   expect yellow_by_line(drawn(game, (22, 7), fan_depth: 3)) == ["", "", "○", "○○", "", "", ""]
 }
 
-data SeenRow { on: Text = "", red: Text = "" }
-
-// Reads the board as a player would: a row is what's between two walls, and spaces divide its
-// cells.
-fn seen_rows(frame: Frame) -> List<SeenRow> {
-  var seen = List<SeenRow>()
-  for runs in frame.runs() {
-    var row = SeenRow {}, walls = 0, previous = ' '
-    for run in runs {
-      for char in run.text.chars {
-        if char == '│' {
-          walls += 1
-        } else if walls == 1 and previous == ' ' and char != ' ' {
-          row.on.add(if char is '█' | '▇' or run.style.reverse { "#" } else { "." })
-          row.red.add(if run.style.color is :red { "#" } else { "." })
-        }
-
-        previous = char
-      }
-    }
-
-    if walls == 2 { seen.push(row) }
-  }
-
-  seen
+fn plain_game(puzzle: Puzzle) -> model.Game {
+  Automaton { rule, width, generations } = puzzle.automaton
+  model.Game(model.Puzzle {
+    rule,
+    generations,
+    opening: picture(puzzle.opening, width),
+    locks: picture(puzzle.locked, width),
+    target: picture(puzzle.target, width),
+  })
 }
 
-test "the board shows the plain version's generations, and just the misses are red" (
+test "the board shows the plain version's generations, colors and marks" (
   level: Level,
   seed: u32,
   flips: u16,
+  moves_back: Column,
   extra_columns: u8,
   extra_rows: u8,
   fan_depth: u8,
 ) {
   var rng = random.new(seed)
   var game = Game(levels.deal(level, edit rng))
-  Automaton { rule, width, generations } = game.puzzle.automaton
-  for column in 0..width {
-    if is_on(flips, column) { game.flip() }
+  var plain = plain_game(game.puzzle)
+  for column in 0..game.puzzle.automaton.width {
+    if is_on(flips, column) {
+      game.flip()
+      plain.flip()
+    }
+
     game.move_right()
+    plain.move_by(1)
   }
 
-  target = picture(game.puzzle.target, width)
-  no_red = ".".repeat(width)
-  var expected = List.filled_by(generations + 1, depth => {
-    SeenRow { on: model.run(rule, depth, picture(game.row, width)), red: no_red }
-  })
+  for _ in 0..moves_back { game.move_left() }
+  plain.move_by(-moves_back)
+  size = (55 + Int(extra_columns), 17 + Int(extra_rows))
+  expect screen.board(drawn(game, size, fan_depth)) == plain.board(fan_depth)
+}
 
-  expected[generations].red = picture(bits(expected[generations].on) ^ bits(target), width)
-  expected.push(SeenRow { on: target, red: no_red })
-  expect seen_rows(drawn(game, (55 + Int(extra_columns), 17 + Int(extra_rows)), fan_depth))
-    == expected
+// Generated inputs may skip a column, so this tries them all. The first size is the smallest.
+test "every column of every level can show the ▼, a #, a × and its number" {
+  width = levels.difficulty_of(each(1..=last_level)).automaton.width
+  size = each((55, 17), (63, 21), (143, 47))
+  has_room = size.0 >= 12 + 3 * width
+  for column in 0..width {
+    // Rule 204 copies each row, so only the cell that's on in the solution misses.
+    locked = (column + 1) % width
+    automaton = Automaton { rule: 204, width, generations: 2 }
+    var game = Game(Puzzle(automaton, u16(1) << column, locked: u16(1) << locked))
+    cursor = (column + 2) % width
+    for _ in 0..cursor { game.move_right() }
+
+    frame = drawn(game, size)
+    seen = screen.board(frame)
+    expect seen.cursor == picture(1 << cursor, width)
+    expect seen.locks == picture(1 << locked, width)
+    expect seen.crosses == picture(1 << column, width)
+    for at, number in screen.numbers(frame) {
+      is_left_out = at == cursor or (not has_room and at + 1 is 10 | 12 | 14 | 16)
+      expect number == if is_left_out { "" } else { "{at + 1}" }
+    }
+  }
 }

@@ -55,3 +55,66 @@ pub fn fewest_flips(rule: u8, generations: Int, start: Str, locked: Str, target:
 
   counts.min()
 }
+
+pub fn cells_where(width: Int, holds: fn(Int) -> Bool) -> Text {
+  List.filled_by(width, column => if holds(column) { "#" } else { "." }).join("")
+}
+
+fn differences(a: Str, b: Str) -> Text { cells_where(a.size, column => a[column] != b[column]) }
+
+fn only_in(a: Str, b: Str) -> Text {
+  cells_where(a.size, column => a[column] == '#' and b[column] == '.')
+}
+
+// What a player sees on the board. In each text but a label, a "#" is a cell that looks that way.
+pub data Board { cursor: Text, locks: Text, crosses: Text, rows: List<BoardRow> }
+pub data BoardRow { label: Text, on: Text, red: Text, shaded: Text, yellow: Text, rings: Text }
+
+fn plain_row(label: Str, on: Str) -> BoardRow {
+  no_cells = ".".repeat(on.size)
+  BoardRow { label, on, red: no_cells, shaded: no_cells, yellow: no_cells, rings: no_cells }
+}
+
+pub data Puzzle { rule: u8, generations: Int, opening: Text, locks: Text, target: Text }
+pub data Game { puzzle: Puzzle, row: Text, previous_row: Text, cursor: Int = 0 }
+
+pub fn Game.new(puzzle: Puzzle) -> Game {
+  Game { puzzle, row: puzzle.opening, previous_row: puzzle.opening }
+}
+
+pub fn Game.misses(self) -> Text {
+  differences(run(@puzzle.rule, @puzzle.generations, @row), @puzzle.target)
+}
+
+pub fn Game.is_won(self) -> Bool { not @misses().contains("#") }
+
+pub fn Game.move_by(edit self, step: Int) { @cursor = (@cursor + step).clamp(0, @row.size - 1) }
+
+pub fn Game.flip(edit self) {
+  if @is_won() or @puzzle.locks[@cursor] == '#' { return }
+  @previous_row = @row
+  @row = cells_where(@row.size, column => (@previous_row[column] == '#') != (column == @cursor))
+}
+
+// The latest flip's changes are yellow, down as far as the generation `fan_depth`.
+pub fn Game.board(self, fan_depth: Int) -> Board {
+  var rows: List<BoardRow> = [plain_row("start", @row)]
+  for depth in 1..=@puzzle.generations {
+    on = run(@puzzle.rule, depth, @row)
+    was_on = run(@puzzle.rule, depth, @previous_row)
+    var row = plain_row("{depth}", on)
+    if depth == @puzzle.generations {
+      row.red = @misses()
+      row.shaded = only_in(@puzzle.target, on)
+    } else if depth <= fan_depth {
+      row.yellow = differences(was_on, on)
+      row.rings = only_in(was_on, on)
+    }
+
+    rows.push(row)
+  }
+
+  rows.push(plain_row("target", @puzzle.target))
+  cursor = cells_where(@row.size, column => column == @cursor)
+  Board { cursor, locks: @puzzle.locks, crosses: @misses(), rows }
+}

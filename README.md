@@ -15,7 +15,7 @@ to 16 cells, 7 generations and 4 locked cells.
 | h | Hint: name a flip, and move to it |
 | r | Restart this puzzle |
 | n, p | Go to the next or the previous puzzle |
-| d | Deal a new puzzle in place of this one |
+| d | Deal a puzzle of the same level, with another target, in place of this one |
 | q | Quit |
 
 ## Reading the screen

@@ -2,7 +2,7 @@
 // player looks at another.
 import random { Rng }
 import ./game { Game }
-import ./levels { Level, deal, last_level }
+import ./levels { Level, deal, deal_another, last_level }
 
 pub type App {
   pub readonly level: Level = 1,
@@ -41,4 +41,6 @@ pub fn App.previous_puzzle(edit self) {
   @level = if @level == 1 { last_level } else { @level - 1 }
 }
 
-pub fn App.deal_again(edit self) { @games[@level - 1] = Game(deal(@level, edit @rng)) }
+pub fn App.deal_again(edit self) {
+  @games[@level - 1] = Game(deal_another(@level, @game().puzzle, edit @rng))
+}

@@ -53,6 +53,16 @@ pub fn deal(level: Level, edit rng: Rng) -> Puzzle {
   }
 }
 
+// The first levels have only a few targets, so a plain deal would often seem to do nothing.
+pub fn deal_another(level: Level, current: Puzzle, edit rng: Rng) -> Puzzle {
+  claim result.target != current.target
+
+  loop {
+    puzzle = deal(level, edit rng)
+    if puzzle.target != current.target { return puzzle }
+  }
+}
+
 fn random_puzzle(difficulty: Difficulty, edit rng: Rng) -> Puzzle {
   width = difficulty.automaton.width
   var locked: Row = 0

@@ -20,6 +20,7 @@ test "every level deals a puzzle of its own size, with its locks on the board" (
   }
 }
 
+// With only one, `deal_another` would never return.
 test "a level has a variety of targets" {
   level = each(1..=last_level)
   var rng = random.new(1), targets = Set<Row>()

@@ -55,6 +55,16 @@ test "d deals another puzzle at the same level" {
   expect after != before and after.contains("Puzzle 12 of 12")
 }
 
+// With this seed, 14 of these presses once dealt the very same puzzle.
+test "d never deals the target that's already showing" {
+  var player = Player(seed: 3)
+  for _ in 0..100 {
+    before = player.app.game().puzzle.target
+    _ = player.press("d")
+    expect player.app.game().puzzle.target != before
+  }
+}
+
 test "a locked cell says why it doesn't flip" {
   var player = Player()
   _ = player.press("p")

@@ -3,7 +3,7 @@ import random { Rng }
 import ./automaton { Automaton, Generations, Rule }
 import ./hints { nearest_solution }
 import ./puzzle { Puzzle }
-import ./rows { Row, Width, distance, flipped }
+import ./rows { Row, Width, all_on, distance, flipped, is_on }
 
 pub const last_level = 12
 pub type Level = Int where 1 <= it <= last_level
@@ -37,13 +37,20 @@ pub table difficulty_of(level: Level) -> Difficulty {
   12 => Difficulty(rule: 30, width: 16, generations: 7, locks: 4, min_flips: 5)
 }
 
-pub fn deal(level: Level, edit rng: Rng) -> Puzzle {
-  claim not result.is_reached_by(result.opening)
-  claim every solution: Row {
-    if result.is_solution(solution) {
-      distance(result.opening, solution) >= difficulty_of(level).min_flips
+// The puzzle has the level's rule, size and locks, and takes at least the level's number of flips.
+pub spec fn is_of_level(puzzle: Puzzle, level: Level) -> Bool {
+  difficulty = difficulty_of(level)
+  puzzle.automaton == difficulty.automaton
+    and puzzle.locked.count_ones() == difficulty.locks
+    and (puzzle.locked & ~all_on(difficulty.automaton.width)) == 0
+    and every solution: Row {
+      if puzzle.is_solution(solution) { distance(puzzle.opening, solution) >= difficulty.min_flips }
     }
-  }
+}
+
+pub fn deal(level: Level, edit rng: Rng) -> Puzzle {
+  claim is_of_level(result, level)
+  claim not result.is_reached_by(result.opening)
 
   difficulty = difficulty_of(level)
   loop {
@@ -55,6 +62,7 @@ pub fn deal(level: Level, edit rng: Rng) -> Puzzle {
 
 // The first levels have only a few targets, so a plain deal would often seem to do nothing.
 pub fn deal_another(level: Level, current: Puzzle, edit rng: Rng) -> Puzzle {
+  claim is_of_level(result, level)
   claim result.target != current.target
 
   loop {
@@ -64,9 +72,23 @@ pub fn deal_another(level: Level, current: Puzzle, edit rng: Rng) -> Puzzle {
 }
 
 fn random_puzzle(difficulty: Difficulty, edit rng: Rng) -> Puzzle {
+  require difficulty.locks <= difficulty.automaton.width
+  claim result.automaton == difficulty.automaton
+  claim result.locked.count_ones() == difficulty.locks
+  claim (result.locked & ~all_on(difficulty.automaton.width)) == 0
+
   width = difficulty.automaton.width
+  columns = rng.sample(List.filled_by(width, at => at), difficulty.locks)
+  prove every column in columns { 0 <= column < width }
+  prove every j in 0..columns.size {
+    every i in 0..j { columns[i] != columns[j] }
+  }
+
   var locked: Row = 0
-  for column in rng.sample(List.filled_by(width, at => at), difficulty.locks) {
+  for at, column in columns {
+    invariant locked.count_ones() == at and (locked & ~all_on(width)) == 0
+    invariant every later in at..columns.size { not is_on(locked, columns[later]) }
+
     locked = flipped(locked, column)
   }
 

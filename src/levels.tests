@@ -1,3 +1,12 @@
+// The claims take these numbers from the table, so they'd hold whatever it said.
+test "the first and last levels are as README.md and NOTES.md describe them" {
+  first = difficulty_of(1)
+  expect first.automaton.width == 6 and first.automaton.generations == 3 and first.min_flips == 2
+  last = difficulty_of(12)
+  expect last.automaton.width == 16 and last.automaton.generations == 7 and last.min_flips == 5
+  expect first.locks == 0 and last.locks == 4
+}
+
 test "each level is larger than the one before, and easier in no way" {
   level = each(2..=last_level)
   before = difficulty_of(level - 1)

@@ -11,6 +11,8 @@ pub type Puzzle {
 }
   // Every puzzle can be solved without changing a locked cell.
   claim any row: Row { @is_solution(row) }
+  // Only a locked cell can be on when a puzzle opens.
+  claim (@opening & ~@locked) == 0
 
 // Makes a puzzle that `solution` solves. That row isn't kept, so nothing can favor it over another.
 pub fn Puzzle.new(automaton: Automaton, solution: Row, locked: Row) -> Puzzle {

@@ -19,8 +19,15 @@ pub type Game {
   claim @cursor < @puzzle.automaton.width
   // A hint that's showing is never left over from an earlier row.
   claim @hint is none or @hint == hint_for(@puzzle, @row)
+  claim every method { @puzzle == old @puzzle }
+  // Whatever the player does, a win is only undone on purpose.
+  claim every method except [restart] {
+    if (old self).is_won() { @is_won() }
+  }
 
 pub fn Game.new(puzzle: Puzzle) -> Game {
+  claim result.puzzle == puzzle and result.is_fresh()
+
   Game { puzzle, row: puzzle.opening, previous_row: puzzle.opening }
 }
 
@@ -33,23 +40,20 @@ pub fn Game.is_won(self) -> Bool {
 }
 
 pub fn Game.move_left(edit self) {
+  claim @is_after_move(old self, -1)
+
   if @cursor > 0 { @cursor -= 1 }
 }
 
 pub fn Game.move_right(edit self) {
+  claim @is_after_move(old self, 1)
+
   if @cursor + 1 < @puzzle.automaton.width { @cursor += 1 }
 }
 
 // A solved puzzle takes no more flips, so that a stray key can't undo a win.
 pub fn Game.flip(edit self) {
-  claim @row
-    == if (old self).is_won() or is_on(@puzzle.locked, @cursor) {
-      old @row
-    } else {
-      flipped(old @row, @cursor)
-    }
-
-  claim @puzzle == old @puzzle and @cursor == old @cursor
+  claim @is_after_flip(old self)
 
   if @is_won() or not @puzzle.can_flip(@cursor) { return }
   @previous_row = @row
@@ -60,9 +64,7 @@ pub fn Game.flip(edit self) {
 
 // Moves the cursor to the hinted cell. Asking again before a flip doesn't count as another hint.
 pub fn Game.ask_for_hint(edit self) {
-  claim @hint == hint_for(@puzzle, @row)
-  claim if @hint is some(hint) { @cursor == hint.column }
-  claim @puzzle == old @puzzle and @row == old @row
+  claim @is_after_hint(old self)
 
   hint = hint_for(@puzzle, @row) else return
   if @hint is none { @hints_taken += 1 }
@@ -70,4 +72,52 @@ pub fn Game.ask_for_hint(edit self) {
   @cursor = hint.column
 }
 
-pub fn Game.restart(edit self) { self = Game(@puzzle) }
+pub fn Game.restart(edit self) {
+  claim @is_fresh()
+
+  self = Game(@puzzle)
+}
+
+// The rest says what each action does to a game, and what it leaves alone. App's claims use it too.
+
+pub spec fn Game.is_fresh(self) -> Bool {
+  @row == @puzzle.opening
+    and @previous_row == @row
+    and @cursor == 0
+    and @hint is none
+    and @flips_made == 0
+    and @hints_taken == 0
+}
+
+pub spec fn Game.is_after_move(self, before: Game, step: Int) -> Bool {
+  @cursor == max(0, min(before.cursor + step, @puzzle.automaton.width - 1))
+    and @has_flips_of(before)
+    and @hint == before.hint
+    and @hints_taken == before.hints_taken
+}
+
+pub spec fn Game.is_after_flip(self, before: Game) -> Bool {
+  if before.is_won() or is_on(before.puzzle.locked, before.cursor) { return self == before }
+  @row == flipped(before.row, before.cursor)
+    and @previous_row == before.row
+    and @flips_made == before.flips_made + 1
+    and @hint is none
+    and @puzzle == before.puzzle
+    and @cursor == before.cursor
+    and @hints_taken == before.hints_taken
+}
+
+pub spec fn Game.is_after_hint(self, before: Game) -> Bool {
+  if before.is_won() { return self == before and @hint is none }
+  @hint == hint_for(@puzzle, @row)
+    and (@hint is some(hint) and @cursor == hint.column)
+    and @hints_taken == before.hints_taken + Int(before.hint is none)
+    and @has_flips_of(before)
+}
+
+spec fn Game.has_flips_of(self, before: Game) -> Bool {
+  @puzzle == before.puzzle
+    and @row == before.row
+    and @previous_row == before.previous_row
+    and @flips_made == before.flips_made
+}

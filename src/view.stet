@@ -34,11 +34,11 @@ pub fn show(edit app: App) {
 }
 
 fn handle_keys(edit app: App) {
-  if ui.is_pressed(:left) { app.game().move_left() }
-  if ui.is_pressed(:right) { app.game().move_right() }
+  if ui.is_pressed(:left) { app.move_left() }
+  if ui.is_pressed(:right) { app.move_right() }
   if ui.is_pressed(:char(' ')) { app.flip() }
-  if ui.is_pressed(:char('h')) { app.game().ask_for_hint() }
-  if ui.is_pressed(:char('r')) { app.game().restart() }
+  if ui.is_pressed(:char('h')) { app.ask_for_hint() }
+  if ui.is_pressed(:char('r')) { app.restart() }
   if ui.is_pressed(:char('n')) { app.next_puzzle() }
   if ui.is_pressed(:char('p')) { app.previous_puzzle() }
   if ui.is_pressed(:char('d')) { app.deal_again() }

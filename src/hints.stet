@@ -1,6 +1,6 @@
 // Finds the player's nearest solution, and a flip that leads toward it.
 import ./puzzle { Puzzle }
-import ./rows { Column, Row, all_on, distance, flipped }
+import ./rows { Column, Row, all_on, distance, flipped, is_on }
 
 // `flips_left` includes the flip in `column`.
 pub data Hint { column: Column, flips_left: Int }
@@ -48,6 +48,16 @@ pub fn hint_for(puzzle: Puzzle, row: Row) -> Hint? {
     any solution: Row {
       puzzle.is_solution(solution)
         and distance(flipped(row, hint.column), solution) == hint.flips_left - 1
+    }
+  }
+
+  // The hint names the leftmost cell that differs from one of the nearest solutions.
+  claim if result is some(hint) {
+    any solution: Row {
+      puzzle.is_solution(solution)
+        and distance(row, solution) == hint.flips_left
+        and is_on(row, hint.column) != is_on(solution, hint.column)
+        and every column in 0..hint.column { is_on(row, column) == is_on(solution, column) }
     }
   }
 

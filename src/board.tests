@@ -79,7 +79,7 @@ test "the board shows the plain version's generations, colors and marks" (
   for _ in 0..moves_back { game.move_left() }
   plain.move_by(-moves_back)
   size = (55 + Int(extra_columns), 17 + Int(extra_rows))
-  expect screen.board(drawn(game, size, fan_depth)) == plain.board(fan_depth)
+  expect screen.read_board(drawn(game, size, fan_depth)) == plain.board(fan_depth)
 }
 
 // Generated inputs may skip a column, so this tries them all. The first size is the smallest.
@@ -96,11 +96,11 @@ test "every column of every level can show the ▼, a #, a × and its number" {
     for _ in 0..cursor { game.move_right() }
 
     frame = drawn(game, size)
-    seen = screen.board(frame)
+    seen = screen.read_board(frame)
     expect seen.cursor == picture(1 << cursor, width)
     expect seen.locks == picture(1 << locked, width)
     expect seen.crosses == picture(1 << column, width)
-    for at, number in screen.numbers(frame) {
+    for at, number in screen.read_numbers(frame) {
       is_left_out = at == cursor or (not has_room and at + 1 is 10 | 12 | 14 | 16)
       expect number == if is_left_out { "" } else { "{at + 1}" }
     }

@@ -76,7 +76,17 @@ fn plain_row(label: Str, on: Str) -> BoardRow {
 }
 
 pub data Puzzle { rule: u8, generations: Int, opening: Text, locks: Text, target: Text }
-pub data Game { puzzle: Puzzle, row: Text, previous_row: Text, cursor: Int = 0 }
+
+pub data Game {
+  puzzle: Puzzle,
+  row: Text,
+  previous_row: Text,
+  cursor: Int = 0,
+  // The column to flip, and the distance to the nearest solution.
+  hint: (Int, Int)? = none,
+  flips: Int = 0,
+  hints: Int = 0,
+}
 
 pub fn Game.new(puzzle: Puzzle) -> Game {
   Game { puzzle, row: puzzle.opening, previous_row: puzzle.opening }
@@ -94,6 +104,40 @@ pub fn Game.flip(edit self) {
   if @is_won() or @puzzle.locks[@cursor] == '#' { return }
   @previous_row = @row
   @row = cells_where(@row.size, column => (@previous_row[column] == '#') != (column == @cursor))
+  @hint = none
+  @flips += 1
+}
+
+// The caller finds the hint, since `fewest_flips` is too slow for a wide board.
+pub fn Game.take_hint(edit self, column: Int, flips_left: Int) {
+  if @hint is none { @hints += 1 }
+  @hint = (column, flips_left)
+  @cursor = column
+}
+
+fn counted(count: Int, noun: Str) -> Text {
+  if count == 1 { "1 {noun}" } else { "{count} {noun}s" }
+}
+
+pub fn Game.status(self, are_all_solved: Bool) -> Text {
+  if @is_won() {
+    advice = if are_all_solved {
+      "That's all 12! Press d for more."
+    } else {
+      "Press n for the next puzzle."
+    }
+
+    return "Solved in {counted(@flips, "flip")} with {counted(@hints, "hint")}. {advice}"
+  }
+
+  if @hint is some((column, flips_left)) {
+    return "Hint: flip cell {column + 1}. Your nearest solution is {counted(flips_left, "flip")} away."
+  }
+
+  if @puzzle.locks[@cursor] == '#' { return "Cell {@cursor + 1} is locked, and can't be flipped." }
+  misses = @misses().count("#")
+  verb = if misses == 1 { "misses" } else { "miss" }
+  "{counted(misses, "cell")} {verb} the target. Flip cells in the top row until none is red."
 }
 
 // The latest flip's changes are yellow, down as far as the generation `fan_depth`.

@@ -74,7 +74,7 @@ fn WalledRow.seen(self) -> BoardRow {
   }
 }
 
-pub fn board(frame: Frame) -> Board {
+pub fn read_board(frame: Frame) -> Board {
   lines = lines_of(frame)
   rows = walled_rows(lines)
   [start, .., last_generation, target] = rows else panic("there's no board")
@@ -87,7 +87,7 @@ pub fn board(frame: Frame) -> Board {
 }
 
 // Returns the number over each column, or "" where there's none.
-pub fn numbers(frame: Frame) -> List<Text> {
+pub fn read_numbers(frame: Frame) -> List<Text> {
   lines = lines_of(frame)
   rows = walled_rows(lines)
   var numbers = List.filled(rows[0].cells.size, Text()), column = 0
@@ -98,4 +98,12 @@ pub fn numbers(frame: Frame) -> List<Text> {
   }
 
   numbers
+}
+
+// Returns the part of a whole screen that's below the header and left of the chart's panel.
+pub fn board_area(whole: Frame) -> Frame {
+  columns = lines_of(whole)[1].find_where(glyph => glyph.char == '╭') else panic("there's no panel")
+  var area = Frame.new((columns, whole.rows - 3))
+  for at, runs in whole.runs() { area.put_row(0, at - 1, runs) }
+  area
 }

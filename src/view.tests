@@ -1,4 +1,8 @@
 // A Session runs the view with no terminal.
+import ./hints { hint_for }
+import ./levels { Level, difficulty_of }
+import ./model
+import ./screen { board_area, read_board }
 
 const left = "\x1b[D"
 const right = "\x1b[C"
@@ -9,10 +13,16 @@ fn Player.new(seed: Int = 1) -> Player {
   Player { app: App(seed), session: ui.Session.new((min_columns, min_rows)) }
 }
 
+fn Player.look(edit self) -> tui.Frame {
+  @session.render((edit provider) => with ui.View = edit provider { show(edit @app) })
+}
+
+fn Player.board(edit self) -> model.Board { read_board(board_area(@look())) }
+
 // Returns the text on the screen after these keys are typed.
 fn Player.press(edit self, keys: Str) -> Text {
   @session.send_keys(keys)
-  @session.render((edit provider) => with ui.View = edit provider { show(edit @app) }).text()
+  @look().text()
 }
 
 test "the arrows and Space flip a cell, and r starts again" {
@@ -113,4 +123,125 @@ test "any keys leave the whole screen showing" (seed: Int, choices: List<u8>) {
     screen = player.press(keys[choice % keys.size])
     expect screen.contains("start ·│") and screen.contains("target ·│") and not screen.contains("…")
   }
+}
+
+// Plays the program and the plain version side by side. The plain version learns each puzzle from
+// the screen, when that first shows it.
+type Pair { player: Player, level: Level = 1, games: Map<Level, model.Game> = Map() }
+
+fn Pair.new(seed: Int) -> Pair {
+  var pair = Pair { player: Player(seed) }
+  pair.learn_puzzle()
+  pair.compare()
+  pair
+}
+
+fn Pair.game(self) -> edit model.Game { @games[@level] }
+
+fn Pair.learn_puzzle(edit self) {
+  board = @player.board()
+  difficulty = difficulty_of(@level)
+  @games[@level] = model.Game(model.Puzzle {
+    rule: difficulty.automaton.rule,
+    generations: difficulty.automaton.generations,
+    opening: board.rows[0].on,
+    locks: board.locks,
+    target: board.rows[board.rows.size - 1].on,
+  })
+
+  expect @game().row.size == difficulty.automaton.width
+  expect board.locks.count("#") == difficulty.locks
+  expect not @game().is_won()
+}
+
+fn Pair.press(edit self, key: Str) {
+  _ = @player.press(key)
+  match key {
+    view.left => @game().move_by(-1)
+    view.right => @game().move_by(1)
+    " " => @game().flip()
+    "h" => if hint_for(@player.app.game().puzzle, model.bits(@game().row)) is some(hint) {
+      @game().take_hint(hint.column, hint.flips_left)
+    }
+    "r" => @games[@level] = model.Game(@game().puzzle)
+    "n" => @level = @level % 12 + 1
+    "p" => @level = (@level + 10) % 12 + 1
+    "d" => {
+      old_target = @game().puzzle.target
+      @learn_puzzle()
+      expect @game().puzzle.target != old_target
+    }
+    else => {}
+  }
+
+  if not @games.has(@level) { @learn_puzzle() }
+  @compare()
+}
+
+// Waits for the fan to finish, and then checks the header, the rule, the status and the board.
+fn Pair.compare(edit self) {
+  while @player.session.next_timeout() is some(wait) {
+    @player.session.advance(wait)
+    _ = @player.look()
+  }
+
+  frame = @player.look()
+  text = frame.text()
+  [header, top, .., status, _] = text.lines() else panic("the screen is too short")
+  solved = @games.count((_, game) => game.is_won())
+  expect header.trim_end().ends_with(" Puzzle {@level} of 12, {solved} solved")
+  expect top.contains(" Rule {@game().puzzle.rule} ")
+  expect status.trim_end() == @game().status(are_all_solved: solved == 12)
+  expect read_board(board_area(frame)) == @game().board(fan_depth: @game().puzzle.generations)
+}
+
+fn Pair.solve(edit self) {
+  while not @game().is_won() {
+    @press("h")
+    @press(" ")
+  }
+}
+
+fn any_key(choice: u8) -> Text {
+  keys = [left, right, " ", "h", "r", "n", "p", "d", "x"]  // The game has no use for x.
+  keys[choice % keys.size]
+}
+
+type Step = press(u8) | solve | resize(extra_columns: u8, extra_rows: u8) | press_while_small(u8)
+type Steps = List<Step> where it.size <= 24
+
+test "any keys leave the screen as they leave the plain version" (
+  seed: Int,
+  first_level: Level,
+  steps: Steps,
+) {
+  set_time_limit(120s)
+  var pair = Pair(seed), size = (min_columns, min_rows)
+  for _ in first_level..=last_level { pair.press("p") }
+  for step in steps {
+    match step {
+      :press(choice) => pair.press(any_key(choice))
+      :solve => pair.solve()
+      :resize(columns, rows) => size = (min_columns + columns % 64, min_rows + rows % 32)
+      :press_while_small(choice) => {
+        pair.player.session.resize((min_columns - 1, min_rows))
+        expect pair.player.press(any_key(choice)).contains("Enlarge the terminal")
+      }
+    }
+
+    pair.player.session.resize(size)
+    pair.compare()
+  }
+}
+
+test "every key does its job on every puzzle, before and after it's solved" {
+  level = each(1..=last_level)
+  var pair = Pair(seed: 1)
+  for _ in 1..level { pair.press("n") }
+  for _ in 0..16 { pair.press(right) }
+  for key in [" ", left, "h", left, "h", "n", "p", "x", "r", " ", "d"] { pair.press(key) }
+  pair.solve()
+  for key in [" ", left, right, "h", "p", "n", "r"] { pair.press(key) }
+  pair.solve()
+  pair.press("d")
 }

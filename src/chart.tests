@@ -2,6 +2,7 @@ import extra/term_ui as ui
 import ./automaton { Automaton }
 import ./model
 import ./puzzle { Puzzle }
+import ./rows { Width }
 
 fn new_game(rule: u8) -> Game {
   Game(
@@ -38,4 +39,27 @@ test "the neighborhood at the cursor is highlighted" {
   expect plain(ui.highlighted_text(drawn(game))) == ".#.\n."
   game.move_right()
   expect plain(ui.highlighted_text(drawn(game))) == "#..\n#"
+}
+
+test "the highlight follows the cursor along any row, with off cells beyond the edges" (
+  rule: u8,
+  row: u16,
+  width: Width,
+) {
+  // Locking every cell makes `row` the opening row.
+  var game = Game(Puzzle(Automaton { rule, width, generations: 1 }, row, locked: 0xffff))
+  cells = model.picture(row, width)
+  for column in 0..width {
+    above = ".{cells}."[column..column + 3]
+    below = model.step(rule, cells)[column..column + 1]
+    expect plain(ui.highlighted_text(drawn(game))) == "{above}\n{below}"
+    game.move_right()
+  }
+}
+
+test "the highlight follows a flip" {
+  var game = new_game(90)
+  game.move_right()
+  game.flip()
+  expect plain(ui.highlighted_text(drawn(game))) == "##.\n#"
 }

@@ -245,3 +245,15 @@ test "every key does its job on every puzzle, before and after it's solved" {
   pair.solve()
   pair.press("d")
 }
+
+test "the screen shows the fan spreading a generation at a time" {
+  var pair = Pair(seed: 1)
+  pair.press("p")
+  while pair.game().puzzle.locks[pair.game().cursor] == '#' { pair.press(right) }
+  _ = pair.player.press(" ")
+  pair.game().flip()
+  for fan_depth in 0..=7 {
+    expect pair.player.board() == pair.game().board(fan_depth)
+    pair.player.session.advance(fan_step)
+  }
+}

@@ -31,7 +31,15 @@ pub fn Game.new(puzzle: Puzzle) -> Game {
   Game { puzzle, row: puzzle.opening, previous_row: puzzle.opening }
 }
 
-pub fn Game.misses(self) -> Row { @puzzle.misses(@row) }
+// The board draws these cells in red.
+pub fn Game.misses(self) -> Row {
+  claim every column: Column {
+    is_on(result, column)
+      == (is_on(@puzzle.automaton.outcome(@row), column) != is_on(@puzzle.target, column))
+  }
+
+  @puzzle.misses(@row)
+}
 
 pub fn Game.is_won(self) -> Bool {
   claim result == (@puzzle.automaton.outcome(@row) == @puzzle.target)

@@ -36,3 +36,12 @@ test "a level has a variety of targets" {
   for _ in 0..20 { _ = targets.add(deal(level, edit rng).target) }
   expect targets.size >= 4
 }
+
+test "a level's locks fall in various places, on cells that are on and on cells that are off" {
+  level = each(5..=last_level)
+  var rng = random.new(1)
+  puzzles = List.filled_by(20, _ => deal(level, edit rng))
+  expect Set.of(puzzles.map(puzzle => puzzle.locked)).size >= 4
+  expect puzzles.any(puzzle => puzzle.opening != 0)
+  expect puzzles.any(puzzle => puzzle.opening != puzzle.locked)
+}

@@ -115,6 +115,13 @@ pub fn Game.take_hint(edit self, column: Int, flips_left: Int) {
   @cursor = column
 }
 
+// Returns the three cells around the cursor, and then the one below them.
+pub fn Game.highlight(self) -> Text {
+  above = ".{@row}."[@cursor..@cursor + 3]
+  below = step(@puzzle.rule, @row)[@cursor..@cursor + 1]
+  "{above}{below}"
+}
+
 fn counted(count: Int, noun: Str) -> Text {
   if count == 1 { "1 {noun}" } else { "{count} {noun}s" }
 }

@@ -78,6 +78,7 @@ pub fn read_board(frame: Frame) -> Board {
   lines = lines_of(frame)
   rows = walled_rows(lines)
   [start, .., last_generation, target] = rows else panic("there's no board")
+  expect lines.all(line => line.all(glyph => glyph.char != '×' or glyph.style.color is :red))
   Board {
     cursor: marked(rows, lines[..start.line], '▼'),
     locks: marked(rows, lines[start.line..start.line + 1], '#'),
@@ -100,10 +101,24 @@ pub fn read_numbers(frame: Frame) -> List<Text> {
   numbers
 }
 
+fn panel_left(lines: [Line]) -> Int {
+  lines[1].find_where(glyph => glyph.char == '╭') else panic("there's no panel")
+}
+
 // Returns the part of a whole screen that's below the header and left of the chart's panel.
 pub fn board_area(whole: Frame) -> Frame {
-  columns = lines_of(whole)[1].find_where(glyph => glyph.char == '╭') else panic("there's no panel")
-  var area = Frame.new((columns, whole.rows - 3))
+  var area = Frame.new((panel_left(lines_of(whole)), whole.rows - 3))
   for at, runs in whole.runs() { area.put_row(0, at - 1, runs) }
   area
+}
+
+// Returns the cells that are highlighted in a whole screen's chart: three above, and one below.
+pub fn read_highlight(whole: Frame) -> Text {
+  lines = lines_of(whole)
+  left = panel_left(lines)
+  cells = lines[1..whole.rows - 2].flat_map(line => {
+    line[left..].filter(glyph => glyph.style.reverse and glyph.char != ' ')
+  })
+
+  model.cells_where(cells.size, at => cells[at].char == '■')
 }

@@ -1,8 +1,8 @@
 // A Session runs the view with no terminal.
-import ./hints { hint_for }
+import ./hints { Hint, hint_for }
 import ./levels { Level, difficulty_of }
 import ./model
-import ./screen { board_area, read_board }
+import ./screen { board_area, read_board, read_highlight }
 
 const left = "\x1b[D"
 const right = "\x1b[C"
@@ -103,6 +103,14 @@ test "the whole chart fits beside the largest puzzle" {
   expect screen.contains(each("Rule 30", "·│ always off", "#  locked"))
 }
 
+test "the smallest terminal is the one that README.md gives" {
+  var player = Player()
+  player.session.resize((72, 20))
+  expect player.press("").contains("Puzzle 1 of 12")
+  player.session.resize(each((71, 20), (72, 19)))
+  expect player.press("").contains("Enlarge the terminal to 72 by 20")
+}
+
 test "a terminal that's too small pauses the game, and q still quits" {
   var player = Player()
   before = player.press("p")
@@ -154,15 +162,15 @@ fn Pair.learn_puzzle(edit self) {
   expect not @game().is_won()
 }
 
+fn Pair.best_flip(self) -> Hint? { hint_for(@player.app.game().puzzle, model.bits(@game().row)) }
+
 fn Pair.press(edit self, key: Str) {
   _ = @player.press(key)
   match key {
     view.left => @game().move_by(-1)
     view.right => @game().move_by(1)
     " " => @game().flip()
-    "h" => if hint_for(@player.app.game().puzzle, model.bits(@game().row)) is some(hint) {
-      @game().take_hint(hint.column, hint.flips_left)
-    }
+    "h" => if @best_flip() is some(hint) { @game().take_hint(hint.column, hint.flips_left) }
     "r" => @games[@level] = model.Game(@game().puzzle)
     "n" => @level = @level % 12 + 1
     "p" => @level = (@level + 10) % 12 + 1
@@ -178,7 +186,7 @@ fn Pair.press(edit self, key: Str) {
   @compare()
 }
 
-// Waits for the fan to finish, and then checks the header, the rule, the status and the board.
+// Waits for the fan to finish, and then checks each part of the screen.
 fn Pair.compare(edit self) {
   while @player.session.next_timeout() is some(wait) {
     @player.session.advance(wait)
@@ -187,10 +195,13 @@ fn Pair.compare(edit self) {
 
   frame = @player.look()
   text = frame.text()
-  [header, top, .., status, _] = text.lines() else panic("the screen is too short")
+  [header, top, .., status, help] = text.lines() else panic("the screen is too short")
   solved = @games.count((_, game) => game.is_won())
   expect header.trim_end().ends_with(" Puzzle {@level} of 12, {solved} solved")
   expect top.contains(" Rule {@game().puzzle.rule} ")
+  expect read_highlight(frame) == @game().highlight()
+  expect text.contains("#  locked") == @game().puzzle.locks.contains("#")
+  expect help.trim_end() == "←→ move  space flip  h hint  r restart  n next  p back  d deal  q quit"
   expect status.trim_end() == @game().status(are_all_solved: solved == 12)
   expect read_board(board_area(frame)) == @game().board(fan_depth: @game().puzzle.generations)
 }
@@ -198,6 +209,16 @@ fn Pair.compare(edit self) {
 fn Pair.solve(edit self) {
   while not @game().is_won() {
     @press("h")
+    @press(" ")
+  }
+}
+
+fn Pair.solve_without_hints(edit self) {
+  while @best_flip() is some(hint) {
+    while @game().cursor != hint.column {
+      @press(if @game().cursor < hint.column { right } else { left })
+    }
+
     @press(" ")
   }
 }
@@ -242,7 +263,7 @@ test "every key does its job on every puzzle, before and after it's solved" {
   for key in [" ", left, "h", left, "h", "n", "p", "x", "r", " ", "d"] { pair.press(key) }
   pair.solve()
   for key in [" ", left, right, "h", "p", "n", "r"] { pair.press(key) }
-  pair.solve()
+  pair.solve_without_hints()
   pair.press("d")
 }
 

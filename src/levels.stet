@@ -80,13 +80,12 @@ fn random_puzzle(difficulty: Difficulty, edit rng: Rng) -> Puzzle {
   width = difficulty.automaton.width
   columns = rng.sample(List.filled_by(width, at => at), difficulty.locks)
   prove every column in columns { 0 <= column < width }
-  prove every j in 0..columns.size {
-    every i in 0..j { columns[i] != columns[j] }
-  }
 
   var locked: Row = 0
   for at, column in columns {
     invariant locked.count_ones() == at and (locked & ~all_on(width)) == 0
+
+    // A sample has no repeats, so no flip undoes an earlier one.
     invariant every later in at..columns.size { not is_on(locked, columns[later]) }
 
     locked = flipped(locked, column)

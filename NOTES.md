@@ -3,6 +3,8 @@
 ## Open questions
 - Does a row that reaches the target, but differs in a locked cell, count as a solution for hints?
   We say no, since the player could never make that row.
+- How new does the puzzle that d deals have to be? We say that its target differs from the one that it
+  replaces. An earlier one can come back, since the first levels have few targets.
 
 ## Rules that must always hold
 1. Every puzzle can be solved without changing a locked cell.
@@ -11,7 +13,10 @@
 4. A locked cell never changes, and a flip changes only the cell that I chose.
 5. Each generation follows from the one above it just as the chart says, with off cells beyond both edges.
 6. The cells marked in red are exactly those that miss the target.
-7. No puzzle is already solved when I get it.
+7. No puzzle is already solved when I get it, at first or after r or d, and each is of its own level.
+8. The `▼` is over the cell that Space flips, and each `#` and `×` lines up with the cell that it's about.
+9. Moving changes only the cursor, and nothing that I do changes a puzzle that isn't on the screen.
+10. Pressing d always changes the target.
 
 ## Other rules
 - Any puzzle can be played at any time, and each keeps its progress. After the last comes the first.

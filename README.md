@@ -27,13 +27,24 @@ to 16 cells, 7 generations and 4 locked cells.
 
 ## What's proved
 - Every puzzle can be solved without changing a locked cell.
-- A row wins exactly when its last generation equals the target.
+- A row wins exactly when its last generation equals the target, and the cells that count as misses are exactly those that differ.
 - Until you've won there's always a hint. It names an unlocked cell whose flip brings you one flip closer to your nearest solution, and the distance that it gives is exact. If one flip would win, the hint's flip wins.
-- A locked cell never changes, and a flip changes only the cell at the cursor.
+- A locked cell never changes. A flip changes just the cell at the cursor, and is refused only if that's locked or you've won.
 - Each generation follows from the one above by the rule, with off cells beyond the edges.
-- No puzzle is dealt already solved. The dealer checks each one and draws again if it's too easy. That it soon finds one is only tested.
+- Each of the twelve puzzles always has its own level's rule, size and number of locks, and opens at least that level's number of flips from a solution.
+- The puzzle that you get, at first or after a restart or a new deal, is unsolved, with its unlocked cells off and no flips or hints counted. A restart keeps the puzzle, and a new deal has a different target from the one that it replaces.
+- Moving takes the cursor one cell, stops at the ends, and changes nothing else in your game. A hint changes no cell.
+- Nothing that you do changes a puzzle that isn't on the screen. Going to the next or the previous puzzle changes none of them.
+
+## Where the proofs stop
+- They cover each action, such as a flip or a restart, but not which key calls it, or anything that's drawn.
+- The dealer checks each puzzle as it deals it, and draws again if it's too easy or repeats the target. That it soon finds one is only tested.
+- They take each level's numbers from the table in src/levels.stet. Tests check that the levels grow, and the sizes of the first and the last.
+- Only the search for a hint is proved to always finish without a panic. The rest is proved of calls that finish, and checks its indexes and sums at run time.
 
 ## What's only tested
-The keys and all that's drawn. The generations, the red marks and the chart are read back from the
-screen and compared with a plain version of the game, and a script solves the largest puzzle in the
-built program.
+- The keys and the screen. Generated keys are played beside a plain version of the game, on every level and at many sizes. After each, the board, the status line, the count of solved puzzles and the chart's highlight are read back from the screen and compared.
+- The marks. The `▼`, a `#`, a `×` and the cell's number are checked in every column of every level's width.
+- The chart, for all 256 rules, and the fan's spread.
+- That targets and locks vary, that `--seed` repeats a deal, and that the terminal is put back.
+- A script solves the largest puzzle in the built program.

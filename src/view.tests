@@ -25,6 +25,14 @@ fn Player.press(edit self, keys: Str) -> Text {
   @look().text()
 }
 
+// Lets time pass until the screen stops changing.
+fn Player.rest(edit self) {
+  while @session.next_timeout() is some(wait) {
+    @session.advance(wait)
+    _ = @look()
+  }
+}
+
 test "the arrows and Space flip a cell, and r starts again" {
   var player = Player()
   opening = player.press("")
@@ -56,6 +64,17 @@ test "a puzzle keeps its progress while the player looks at others" {
   before = player.press("{right} ")
   expect player.press("p").contains("Puzzle 12 of 12")
   expect player.press(" dn") == before
+}
+
+test "a flip in another puzzle doesn't replay this one's fan" {
+  var player = Player(seed: 7)
+  _ = player.press("ph ")
+  player.rest()
+  before = player.board()
+  _ = player.press("n ")
+  player.rest()
+  _ = player.press("p")
+  expect player.board() == before
 }
 
 test "d deals another puzzle at the same level" {
@@ -188,11 +207,7 @@ fn Pair.press(edit self, key: Str) {
 
 // Waits for the fan to finish, and then checks each part of the screen.
 fn Pair.compare(edit self) {
-  while @player.session.next_timeout() is some(wait) {
-    @player.session.advance(wait)
-    _ = @player.look()
-  }
-
+  @player.rest()
   frame = @player.look()
   text = frame.text()
   [header, top, .., status, help] = text.lines() else panic("the screen is too short")

@@ -77,6 +77,51 @@ test "a flip in another puzzle doesn't replay this one's fan" {
   expect player.board() == before
 }
 
+type Action = move_left | move_right | flip | hint | restart | deal | wait_one_step | rest
+type Actions = List<Action> where it.size <= 8
+
+fn Player.act(edit self, action: Action) {
+  match action {
+    :move_left => @session.send_keys(left)
+    :move_right => @session.send_keys(right)
+    :flip => @session.send_keys(" ")
+    :hint => @session.send_keys("h")
+    :restart => @session.send_keys("r")
+    :deal => @session.send_keys("d")
+    :wait_one_step => @session.advance(fan_step)
+    :rest => @rest()
+  }
+
+  _ = @look()
+}
+
+fn Player.go_to(edit self, level: Level) {
+  while @app.level != level { _ = @press("n") }
+}
+
+// This compares all that's drawn, so it also covers any state that's kept outside the games.
+test "whatever happens in another puzzle, this one looks just as it was left" (
+  seed: Int,
+  here: Level,
+  elsewhere: Level,
+  actions_here: Actions,
+  actions_elsewhere: Actions,
+) {
+  set_time_limit(120s)
+  if here == elsewhere { return }
+  var player = Player(seed)
+  player.go_to(here)
+  for action in actions_here { player.act(action) }
+  before = player.look().runs()
+
+  player.go_to(elsewhere)
+  for action in actions_elsewhere { player.act(action) }
+  player.go_to(here)
+
+  // The header's count of solved puzzles may have changed.
+  expect player.look().runs()[1..] == before[1..]
+}
+
 test "d deals another puzzle at the same level" {
   var player = Player()
   before = player.press("p")

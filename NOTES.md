@@ -15,11 +15,12 @@
 6. The cells marked in red are exactly those that miss the target.
 7. No puzzle is already solved when I get it, at first or after r or d, and each is of its own level.
 8. The `▼` is over the cell that Space flips, and each `#` and `×` lines up with the cell that it's about.
-9. Moving changes only the cursor, and nothing that I do changes a puzzle that isn't on the screen.
+9. Moving changes only the cursor, and nothing that I do changes a puzzle that isn't on the screen, or how it looks.
 10. Pressing d always changes the target.
 
 ## Other rules
 - Any puzzle can be played at any time, and each keeps its progress. After the last comes the first.
+- A flip's yellow highlight spreads only while its puzzle is on the screen.
 - Nothing is saved when the program ends.
 - A puzzle opens with all its unlocked cells off, at least 2 flips from a solution at the first level and 5 at the last.
 - A solved puzzle takes no more flips. Restarting it or dealing again makes it unsolved, and resets its counts of flips and hints.

@@ -45,6 +45,7 @@ to 16 cells, 7 generations and 4 locked cells.
 ## What's only tested
 - The keys and the screen. Generated keys are played beside a plain version of the game, on every level and at many sizes. After each, the board, the status line, the count of solved puzzles and the chart's highlight are read back from the screen and compared.
 - The marks. The `▼`, a `#`, a `×` and the cell's number are checked in every column of every level's width.
+- That a puzzle looks just as you left it, whatever you did in another.
 - The chart, for all 256 rules, and the fan's spread.
 - That targets and locks vary, that `--seed` repeats a deal, and that the terminal is put back.
 - A script solves the largest puzzle in the built program.

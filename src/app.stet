@@ -4,13 +4,8 @@ import random { Rng }
 import ./game { Game }
 import ./levels { Level, deal, deal_another, is_of_level, last_level }
 
-pub type App {
-  pub readonly level: Level = 1,
-  // How many generations down the latest flip's highlight has spread.
-  pub readonly fan_depth: Int = 0,
-  games: List<Game>,
-  rng: Rng,
-} where games.size == last_level
+pub type App { pub readonly level: Level = 1, games: List<Game>, rng: Rng }
+  where games.size == last_level
   claim every level in 1..=last_level { is_of_level(@games[level - 1].puzzle, level) }
   // A puzzle that isn't on the screen keeps all of its progress.
   claim every method {
@@ -49,11 +44,8 @@ pub fn App.move_right(edit self) {
 
 pub fn App.flip(edit self) {
   claim @game().is_after_flip((old self).game())
-  claim @fan_depth == if @game().row == (old self).game().row { old @fan_depth } else { 0 }
 
-  before = @game().row
   @games[@level - 1].flip()
-  if @game().row != before { @fan_depth = 0 }
 }
 
 pub fn App.ask_for_hint(edit self) {
@@ -88,10 +80,8 @@ pub fn App.previous_puzzle(edit self) {
   @level = if @level == 1 { last_level } else { @level - 1 }
 }
 
-pub fn App.is_fanning(self) -> Bool { @fan_depth < @game().puzzle.automaton.generations }
-
 pub fn App.spread_fan(edit self) {
-  claim @games == old @games
+  claim @game().is_after_spread((old self).game())
 
-  @fan_depth += 1
+  @games[@level - 1].spread_fan()
 }

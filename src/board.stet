@@ -54,14 +54,14 @@ fn Layout.has_room_to_number(self, column: Int) -> Bool {
   @pitch > 2 or column < 9 or column % 2 == 0
 }
 
-// What the latest flip changed is highlighted, down as far as the generation `fan_depth`.
-pub fn draw(edit frame: Frame, game: Game, fan_depth: Int) {
+// What the latest flip changed is highlighted, down as far as its fan has spread.
+pub fn draw(edit frame: Frame, game: Game) {
   automaton = game.puzzle.automaton
   layout = Layout(frame, automaton.width, automaton.generations)
   for depth in 0..=automaton.generations {
     top = 1 + depth * (layout.last_top - 1) / automaton.generations
     label = if depth == 0 { "start" } else { "{depth}" }
-    draw_row(edit frame, layout, top, label, column => look_of(game, fan_depth, depth, column))
+    draw_row(edit frame, layout, top, label, column => look_of(game, depth, column))
   }
 
   draw_row(edit frame, layout, layout.target_top, "target", column => {
@@ -71,7 +71,7 @@ pub fn draw(edit frame: Frame, game: Game, fan_depth: Int) {
   draw_marks(edit frame, layout, game)
 }
 
-fn look_of(game: Game, fan_depth: Int, depth: Int, column: Column) -> Look {
+fn look_of(game: Game, depth: Int, column: Column) -> Look {
   automaton = game.puzzle.automaton
   on = is_on(automaton.generation(game.row, depth), column)
   if depth == 0 { return plain_look(on, start_style) }
@@ -81,7 +81,7 @@ fn look_of(game: Game, fan_depth: Int, depth: Int, column: Column) -> Look {
   }
 
   was_on = is_on(automaton.generation(game.previous_row, depth), column)
-  if on == was_on or depth > fan_depth { return plain_look(on, generation_style) }
+  if on == was_on or depth > game.fan_depth { return plain_look(on, generation_style) }
   if on { :solid(changed_style) } else { :ring }
 }
 

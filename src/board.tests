@@ -5,9 +5,10 @@ import ./model { bits, picture }
 import ./puzzle { Puzzle }
 import ./screen
 
-fn drawn(game: Game, size: (Int, Int), fan_depth: Int = 0) -> Frame {
+fn drawn(take game: Game, size: (Int, Int), fan_depth: Int = 0) -> Frame {
+  for _ in 0..fan_depth { game.spread_fan() }
   var frame = Frame.new(size)
-  draw(edit frame, game, fan_depth)
+  draw(edit frame, game)
   frame
 }
 

@@ -8,6 +8,8 @@ pub type Game {
   pub readonly row: Row,
   // The row before the latest flip.
   pub readonly previous_row: Row,
+  // How many generations down that flip's changes have fanned. Before any flip, it's all of them.
+  pub readonly fan_depth: Int,
   pub readonly cursor: Column = 0,
   pub readonly hint: Hint? = none,
   pub readonly flips_made: Int = 0,
@@ -17,6 +19,7 @@ pub type Game {
   claim (@row & @puzzle.locked) == (@puzzle.opening & @puzzle.locked)
   claim @puzzle.allows(@row)
   claim @cursor < @puzzle.automaton.width
+  claim 0 <= @fan_depth <= @puzzle.automaton.generations
   // A hint that's showing is never left over from an earlier row.
   claim @hint is none or @hint == hint_for(@puzzle, @row)
   claim every method { @puzzle == old @puzzle }
@@ -28,7 +31,8 @@ pub type Game {
 pub fn Game.new(puzzle: Puzzle) -> Game {
   claim result.puzzle == puzzle and result.is_fresh()
 
-  Game { puzzle, row: puzzle.opening, previous_row: puzzle.opening }
+  row = puzzle.opening
+  Game { puzzle, row, previous_row: row, fan_depth: puzzle.automaton.generations }
 }
 
 // The board draws these cells in red.
@@ -66,6 +70,7 @@ pub fn Game.flip(edit self) {
   if @is_won() or not @puzzle.can_flip(@cursor) { return }
   @previous_row = @row
   @row = flipped(@row, @cursor)
+  @fan_depth = 0
   @hint = none
   @flips_made += 1
 }
@@ -86,11 +91,20 @@ pub fn Game.restart(edit self) {
   self = Game(@puzzle)
 }
 
+pub fn Game.is_fanning(self) -> Bool { @fan_depth < @puzzle.automaton.generations }
+
+pub fn Game.spread_fan(edit self) {
+  claim @is_after_spread(old self)
+
+  if @is_fanning() { @fan_depth += 1 }
+}
+
 // The rest says what each action does to a game, and what it leaves alone. App's claims use it too.
 
 pub spec fn Game.is_fresh(self) -> Bool {
   @row == @puzzle.opening
     and @previous_row == @row
+    and not @is_fanning()
     and @cursor == 0
     and @hint is none
     and @flips_made == 0
@@ -108,6 +122,7 @@ pub spec fn Game.is_after_flip(self, before: Game) -> Bool {
   if before.is_won() or is_on(before.puzzle.locked, before.cursor) { return self == before }
   @row == flipped(before.row, before.cursor)
     and @previous_row == before.row
+    and @fan_depth == 0
     and @flips_made == before.flips_made + 1
     and @hint is none
     and @puzzle == before.puzzle
@@ -123,9 +138,14 @@ pub spec fn Game.is_after_hint(self, before: Game) -> Bool {
     and @has_flips_of(before)
 }
 
+pub spec fn Game.is_after_spread(self, before: Game) -> Bool {
+  self == Game { ..before, fan_depth: min(before.fan_depth + 1, @puzzle.automaton.generations) }
+}
+
 spec fn Game.has_flips_of(self, before: Game) -> Bool {
   @puzzle == before.puzzle
     and @row == before.row
     and @previous_row == before.previous_row
+    and @fan_depth == before.fan_depth
     and @flips_made == before.flips_made
 }

@@ -22,9 +22,9 @@ pub fn show(edit app: App) {
       ui.text("Enlarge the terminal to {min_columns} by {min_rows}, or press q to quit.")
     } else {
       handle_keys(edit app)
-      if app.is_fanning() and ui.every("fan", fan_step) { app.spread_fan() }
+      if app.game().is_fanning() and ui.every("fan", fan_step) { app.spread_fan() }
       header(app)
-      board_and_chart(app.game(), app.fan_depth)
+      board_and_chart(app.game())
       status_line(app)
       ui.label(key_help, style: Style { dim: true })
     }
@@ -52,9 +52,9 @@ fn header(app: App) {
   })
 }
 
-fn board_and_chart(game: Game, fan_depth: Int) {
+fn board_and_chart(game: Game) {
   ui.row(gap: 1, () => {
-    ui.canvas((edit frame) => board.draw(edit frame, game, fan_depth))
+    ui.canvas((edit frame) => board.draw(edit frame, game))
     ui.panel("Rule {game.puzzle.automaton.rule}", width: :fit, () => {
       ui.canvas(width: :fixed(chart.columns), (edit frame) => chart.draw(edit frame, game))
     })

@@ -152,7 +152,7 @@ test "each flip fans downward in steps, and then the screen rests" {
   for _ in 0..2 {
     _ = player.press(" ")
     for depth in 0..3 {
-      expect player.app.fan_depth == depth
+      expect player.app.game().fan_depth == depth
       player.session.advance(fan_step)
       _ = player.press("")
     }
@@ -337,4 +337,16 @@ test "the screen shows the fan spreading a generation at a time" {
     expect pair.player.board() == pair.game().board(fan_depth)
     pair.player.session.advance(fan_step)
   }
+}
+
+test "a fan that's left halfway goes on from there" {
+  var player = Player(seed: 7)
+  _ = player.press("ph ")
+  for _ in 0..2 { player.act(:wait_one_step) }
+  _ = player.press("n")
+  player.rest()
+  _ = player.press("p")
+  expect player.app.game().fan_depth == 2
+  player.rest()
+  expect player.app.game().fan_depth == 7
 }

@@ -37,6 +37,17 @@ test "a level has a variety of targets" {
   expect targets.size >= 4
 }
 
+test "a level's puzzles call for flips across its whole width" {
+  level = each(1..=last_level)
+  var rng = random.new(1), flips: Row = 0
+  for _ in 0..100 {
+    puzzle = deal(level, edit rng)
+    flips |= puzzle.opening ^ nearest_solution(puzzle, puzzle.opening)
+  }
+
+  expect flips == all_on(difficulty_of(level).automaton.width)
+}
+
 test "a level's locks fall in various places, on cells that are on and on cells that are off" {
   level = each(5..=last_level)
   var rng = random.new(1)

@@ -4,7 +4,11 @@
 - Does a row that reaches the target, but differs in a locked cell, count as a solution for hints?
   We say no, since the player could never make that row.
 - How new does the puzzle that d deals have to be? We say that its target differs from the one that it
-  replaces. An earlier one can come back, since the first levels have few targets.
+  replaces. An earlier one can come back: level 1 has only 10 targets and level 2 has 20, so a second d
+  brings the first target back about 15% and 11% of the time. The alternative is to go through all of
+  a level's targets before repeating one.
+- Should r and d ask first, or be undoable? We say no, so one stray key discards a puzzle's progress,
+  even a win, and after d that puzzle is gone.
 
 ## Rules that must always hold
 1. Every puzzle can be solved without changing a locked cell.
@@ -26,5 +30,5 @@
 - A solved puzzle takes no more flips. Restarting it or dealing again makes it unsolved, and resets its counts of flips and hints.
 - A hint names the leftmost cell that differs from a nearest solution. Asking again before a flip doesn't count as another hint.
 - A hint goes by flips, so following one can turn more cells red for a while.
-- The cursor stops at the ends of the row, and can rest on a locked cell.
+- The cursor stops at the ends of the row, and can rest on a locked cell. The status line then says that it's locked, unless a hint or a win is showing.
 - While the terminal is too small, the game's only key is q.

@@ -23,7 +23,7 @@ to 16 cells, 7 generations and 4 locked cells.
 - Beyond the wall at each edge, `·│`, cells are always off.
 - Cells that miss the target are red, with a `×` below: solid if they should be off, and shaded if they should be on.
 - Yellow shows what your latest flip changed on the way down. A `○` is a cell that it turned off.
-- A `#` marks a locked cell.
+- A `#` marks a locked cell, and has a solid background if that cell is on.
 
 ## What's proved
 - Every puzzle can be solved without changing a locked cell.

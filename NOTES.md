@@ -1,15 +1,5 @@
 # Notes
 
-## Open questions
-- Does a row that reaches the target, but differs in a locked cell, count as a solution for hints?
-  We say no, since the player could never make that row.
-- How new does the puzzle that d deals have to be? We say that its target differs from the one that it
-  replaces. An earlier one can come back: level 1 has only 10 targets and level 2 has 20, so a second d
-  brings the first target back about 15% and 11% of the time. The alternative is to go through all of
-  a level's targets before repeating one.
-- Should r and d ask first, or be undoable? We say no, so one stray key discards a puzzle's progress,
-  even a win, and after d that puzzle is gone.
-
 ## Rules that must always hold
 1. Every puzzle can be solved without changing a locked cell.
 2. Any starting row that reaches the target wins, and no other row does.
@@ -20,7 +10,7 @@
 7. No puzzle is already solved when I get it, at first or after r or d, and each is of its own level.
 8. The `▼` is over the cell that Space flips, and each `#` and `×` lines up with the cell that it's about.
 9. Moving changes only the cursor, and nothing that I do changes a puzzle that isn't on the screen, or how it looks.
-10. Pressing d always changes the target.
+10. A new deal always changes the target.
 
 ## Other rules
 - Any puzzle can be played at any time, and each keeps its progress. After the last comes the first.
@@ -28,6 +18,9 @@
 - Nothing is saved when the program ends.
 - A puzzle opens with all its unlocked cells off, at least 2 flips from a solution at the first level and 5 at the last.
 - A solved puzzle takes no more flips. Restarting it or dealing again makes it unsolved, and resets its counts of flips and hints.
+- A new deal's target need only differ from the one that it replaces. An earlier target may come back.
+- There's no undo for a restart or a new deal.
+- A row that differs in a locked cell is no solution, even if it reaches the target, so no hint leads to it.
 - A hint names the leftmost cell that differs from a nearest solution. Asking again before a flip doesn't count as another hint.
 - A hint goes by flips, so following one can turn more cells red for a while.
 - The cursor stops at the ends of the row, and can rest on a locked cell. The status line then says that it's locked, unless a hint or a win is showing.

@@ -350,3 +350,69 @@ test "a fan that's left halfway goes on from there" {
   player.rest()
   expect player.app.game().fan_depth == 7
 }
+
+const escape = "\x1b"
+const restart_question = "Restart this puzzle? Press y to restart, or another key to keep it."
+const deal_question = "Deal a new puzzle? Press y to deal, or another key to keep this one."
+const solved_in_two = "Solved in 2 flips with 2 hints. Press n for the next puzzle."
+
+fn Player.status(edit self) -> Text {
+  text = @look().text()
+  [.., status, _] = text.lines() else panic("the screen is too short")
+  status.trim_end()
+}
+
+fn Player.starting_row(edit self) -> Text { @board().rows[0].on }
+
+fn Player.target(edit self) -> Text {
+  rows = @board().rows
+  rows[rows.size - 1].on
+}
+
+test "a stray d doesn't take a win away" {
+  var player = Player(seed: 7)
+  expect player.press("h h d").contains("Puzzle 1 of 12, 1 solved")
+  expect player.status() == deal_question
+  expect player.starting_row() == "..##.." and player.target() == ".#..#."
+  expect player.press("n").contains("Puzzle 1 of 12, 1 solved")
+  expect player.status() == solved_in_two
+}
+
+test "a deal that's turned down has no effect on what the seed deals later" {
+  var player = Player(seed: 7)
+  for keys in ["h d", escape, "dy"] { _ = player.press(keys) }
+  expect player.starting_row() == "......" and player.target() == "#..#.#"
+  expect player.board().cursor == "#....."
+  var unasked = Player(seed: 7)
+  expect unasked.press("d") == player.press("")
+}
+
+test "a second r or Space keeps the puzzle, and y restarts it" {
+  var player = Player(seed: 7)
+  before = player.press("h ")
+  expect player.press("rr") == before and player.starting_row() == "..#..."
+  expect player.press("r ") == before
+  _ = player.press("ry")
+  expect player.starting_row() == "......" and player.target() == ".#..#."
+  expect player.board().cursor == "#....."
+}
+
+test "r asks once a flip is counted, even one that was undone, and q still quits" {
+  var player = Player(seed: 7)
+  opening = player.press("")
+  expect player.press("hr") == opening and player.board().cursor == "#....."
+  expect player.press("y") == opening
+  _ = player.press("  r")
+  expect player.starting_row() == "......" and player.status() == restart_question
+  _ = player.press("q")
+  expect player.session.has_quit()
+}
+
+test "a question outlasts a resize, and isn't answered while the terminal is too small" {
+  var player = Player(seed: 7)
+  _ = player.press("h r")
+  player.session.resize((40, 10))
+  _ = player.press(each("y", "n"))
+  player.session.resize((72, 20))
+  expect player.status() == restart_question and player.starting_row() == "..#..."
+}

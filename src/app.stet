@@ -16,6 +16,10 @@ pub type App { pub readonly level: Level = 1, games: List<Game>, rng: Rng }
   claim every method except [deal_again] {
     every at in 0..last_level { @games[at].puzzle == (old @games)[at].puzzle }
   }
+  // Once a cell has been flipped, the puzzle stays, and so do its count of flips and any win.
+  claim every method {
+    every at in 0..last_level { @games[at].keeps_progress_of((old @games)[at]) }
+  }
 
 pub fn App.new(seed: Int) -> App {
   claim result.level == 1

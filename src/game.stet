@@ -20,6 +20,8 @@ pub type Game {
   claim @puzzle.allows(@row)
   claim @cursor < @puzzle.automaton.width
   claim 0 <= @fan_depth <= @puzzle.automaton.generations
+  // The row never changes without a flip being counted.
+  claim @flips_made > 0 or (@flips_made == 0 and @row == @puzzle.opening)
   // A hint that's showing is never left over from an earlier row.
   claim @hint is none or @hint == hint_for(@puzzle, @row)
   claim every method { @puzzle == old @puzzle }
@@ -140,6 +142,14 @@ pub spec fn Game.is_after_hint(self, before: Game) -> Bool {
 
 pub spec fn Game.is_after_spread(self, before: Game) -> Bool {
   self == Game { ..before, fan_depth: min(before.fan_depth + 1, @puzzle.automaton.generations) }
+}
+
+pub spec fn Game.keeps_progress_of(self, before: Game) -> Bool {
+  if before.flips_made == 0 { return true }
+  @puzzle == before.puzzle
+    and @flips_made >= before.flips_made
+    and (@row == before.row or @flips_made > before.flips_made)
+    and (@is_won() or not before.is_won())
 }
 
 spec fn Game.has_flips_of(self, before: Game) -> Bool {

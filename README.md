@@ -16,6 +16,7 @@ to 16 cells, 7 generations and 4 locked cells.
 | r | Restart this puzzle |
 | n, p | Go to the next or the previous puzzle |
 | d | Deal a puzzle of the same level, with another target, in place of this one |
+| y | Say yes to r or d, which ask first once you've flipped a cell. Another key keeps the puzzle |
 | q | Quit |
 
 ## Reading the screen

@@ -4,21 +4,34 @@ import random { Rng }
 import ./game { Game }
 import ./levels { Level, deal, deal_another, is_of_level, last_level }
 
-pub type App { pub readonly level: Level = 1, games: List<Game>, rng: Rng }
-  where games.size == last_level
+// The two ways to give up an attempt at a puzzle.
+pub type Reset = restart | deal
+
+pub type App {
+  pub readonly level: Level = 1,
+  // What the player has been asked to confirm, for the puzzle on the screen.
+  pub readonly question: Reset? = none,
+  games: List<Game>,
+  rng: Rng,
+} where games.size == last_level
   claim every level in 1..=last_level { is_of_level(@games[level - 1].puzzle, level) }
   // A puzzle that isn't on the screen keeps all of its progress.
   claim every method {
     every at in 0..last_level { at == old @level - 1 or @games[at] == (old @games)[at] }
   }
   claim every method except [next_puzzle, previous_puzzle] { @level == old @level }
-  // Only a new deal replaces a puzzle.
-  claim every method except [deal_again] {
+  // Only a reset can replace a puzzle, and `is_after_reset` says that it has to be a deal.
+  claim every method except [request, answer_yes, carry_out] {
     every at in 0..last_level { @games[at].puzzle == (old @games)[at].puzzle }
   }
-  // Once a cell has been flipped, the puzzle stays, and so do its count of flips and any win.
-  claim every method {
+  // Once a cell has been flipped, the puzzle stays, and so do its count of flips and any win,
+  // unless the player says yes.
+  claim every pub method except [answer_yes] {
     every at in 0..last_level { @games[at].keeps_progress_of((old @games)[at]) }
+  }
+  // A question comes only from a request, and never passes to another puzzle.
+  claim every method except [request] {
+    @question is none or (@question == old @question and @level == old @level)
   }
 
 pub fn App.new(seed: Int) -> App {
@@ -58,27 +71,54 @@ pub fn App.ask_for_hint(edit self) {
   @games[@level - 1].ask_for_hint()
 }
 
-pub fn App.restart(edit self) {
-  claim @game().is_fresh() and not @game().is_won()
+// Asks first if there are flips to lose.
+pub fn App.request(edit self, reset: Reset) {
+  require @question is none
+  claim if (old self).game().flips_made > 0 {
+    @question == reset and @has_puzzles_of(old self)
+  } else {
+    @question is none and @is_after_reset(old self, reset)
+  }
 
-  @games[@level - 1].restart()
+  if @game().flips_made > 0 { @question = reset } else { @carry_out(reset) }
 }
 
-pub fn App.deal_again(edit self) {
-  claim @game().is_fresh() and not @game().is_won()
-  claim @game().puzzle.target != (old self).game().puzzle.target
+pub fn App.answer_yes(edit self) {
+  claim @question is none
+  claim if old @question is some(reset) {
+    @is_after_reset(old self, reset)
+  } else {
+    @has_puzzles_of(old self)
+  }
 
-  @games[@level - 1] = Game(deal_another(@level, @game().puzzle, edit @rng))
+  if @question.take() is some(reset) { @carry_out(reset) }
+}
+
+pub fn App.answer_no(edit self) {
+  claim @question is none and @has_puzzles_of(old self)
+
+  @question = none
+}
+
+fn App.carry_out(edit self, reset: Reset) {
+  claim @is_after_reset(old self, reset)
+
+  match reset {
+    :restart => @games[@level - 1].restart()
+    :deal => @games[@level - 1] = Game(deal_another(@level, @game().puzzle, edit @rng))
+  }
 }
 
 // After the last puzzle comes the first.
 pub fn App.next_puzzle(edit self) {
+  require @question is none
   claim @level == old @level % last_level + 1 and @games == old @games
 
   @level = if @level == last_level { 1 } else { @level + 1 }
 }
 
 pub fn App.previous_puzzle(edit self) {
+  require @question is none
   claim old @level == @level % last_level + 1 and @games == old @games
 
   @level = if @level == 1 { last_level } else { @level - 1 }
@@ -88,4 +128,16 @@ pub fn App.spread_fan(edit self) {
   claim @game().is_after_spread((old self).game())
 
   @games[@level - 1].spread_fan()
+}
+
+spec fn App.is_after_reset(self, before: App, reset: Reset) -> Bool {
+  @game().is_fresh() and not @game().is_won() and match reset {
+    :restart => @game().puzzle == before.game().puzzle
+    :deal => @game().puzzle.target != before.game().puzzle.target
+  }
+}
+
+// Every game is as it was, and so is what will be dealt next.
+spec fn App.has_puzzles_of(self, before: App) -> Bool {
+  @games == before.games and identical(@rng, before.rng)
 }

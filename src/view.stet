@@ -1,7 +1,7 @@
 // What the screen shows, and what each key does.
 import extra/term_ui as ui
 import extra/tui { Style }
-import ./app { App }
+import ./app { App, Reset }
 import ./board
 import ./chart
 import ./game { Game }
@@ -18,18 +18,19 @@ const key_help = "←→ move  space flip  h hint  r restart  n next  p back  d 
 
 pub fn show(edit app: App) {
   ui.with_size((columns, rows) => {
+    // This comes first, since a question takes the keys that are left.
+    if ui.is_pressed(:char('q')) { ui.quit() }
+
     if columns < min_columns or rows < min_rows {
       ui.text("Enlarge the terminal to {min_columns} by {min_rows}, or press q to quit.")
     } else {
-      handle_keys(edit app)
+      if app.question is none { handle_keys(edit app) } else { handle_answer(edit app) }
       if app.game().is_fanning() and ui.every("fan", fan_step) { app.spread_fan() }
       header(app)
       board_and_chart(app.game())
       status_line(app)
       ui.label(key_help, style: Style { dim: true })
     }
-
-    if ui.is_pressed(:char('q')) { ui.quit() }
   })
 }
 
@@ -38,10 +39,20 @@ fn handle_keys(edit app: App) {
   if ui.is_pressed(:right) { app.move_right() }
   if ui.is_pressed(:char(' ')) { app.flip() }
   if ui.is_pressed(:char('h')) { app.ask_for_hint() }
-  if ui.is_pressed(:char('r')) { app.restart() }
+  if ui.is_pressed(:char('r')) { app.request(:restart) }
   if ui.is_pressed(:char('n')) { app.next_puzzle() }
   if ui.is_pressed(:char('p')) { app.previous_puzzle() }
-  if ui.is_pressed(:char('d')) { app.deal_again() }
+  if ui.is_pressed(:char('d')) { app.request(:deal) }
+}
+
+fn handle_answer(edit app: App) {
+  if ui.is_pressed(:char('y')) { app.answer_yes() }
+  ui.on_event(event => {
+    // Ctrl-C and Ctrl-Z are left for the event loop, which quits or suspends.
+    is_answer = event is :key(_, _) and event is not :key(:char('c' | 'z'), :ctrl)
+    if is_answer { app.answer_no() }
+    is_answer
+  })
 }
 
 fn header(app: App) {
@@ -63,7 +74,9 @@ fn board_and_chart(game: Game) {
 
 fn status_line(app: App) {
   game = app.game()
-  if game.is_won() {
+  if app.question is some(reset) {
+    ui.label(question_about(reset), style: Style { bold: true })
+  } else if game.is_won() {
     effort = "{game.flips_made.with_noun("flip", "flips")} with {game.hints_taken.with_noun("hint", "hints")}"
     advice = if app.solved_count() == last_level {
       "That's all {last_level}! Press d for more."
@@ -84,4 +97,9 @@ fn status_line(app: App) {
     misses = game.misses().count_ones().with_noun("cell misses", "cells miss")
     ui.label("{misses} the target. Flip cells in the top row until none is red.")
   }
+}
+
+table question_about(reset: Reset) -> Str {
+  :restart => "Restart this puzzle? Press y to restart, or another key to keep it."
+  :deal    => "Deal a new puzzle? Press y to deal, or another key to keep this one."
 }

@@ -6,6 +6,11 @@ import ./screen { board_area, read_board, read_highlight }
 
 const left = "\x1b[D"
 const right = "\x1b[C"
+const escape = "\x1b"
+
+const restart_question = "Restart this puzzle? Press y to restart, or another key to keep it."
+const deal_question = "Deal a new puzzle? Press y to deal, or another key to keep this one."
+const solved_in_two = "Solved in 2 flips with 2 hints. Press n for the next puzzle."
 
 type Player { app: App, session: ui.Session }
 
@@ -33,13 +38,13 @@ fn Player.rest(edit self) {
   }
 }
 
-test "the arrows and Space flip a cell, and r starts again" {
+test "the arrows and Space flip a cell, and r and y start again" {
   var player = Player()
   opening = player.press("")
   expect opening.contains("Puzzle 1 of 12, 0 solved") and opening.contains("q quit")
   _ = player.press("{right}{right}{right}{left} ")
   expect player.app.game().row == 0b100
-  expect player.press("r") == opening
+  expect player.press("ry") == opening
 }
 
 test "following the hints solves every puzzle, in as many flips as the first one said" (seed: Int) {
@@ -63,7 +68,7 @@ test "a puzzle keeps its progress while the player looks at others" {
   var player = Player()
   before = player.press("{right} ")
   expect player.press("p").contains("Puzzle 12 of 12")
-  expect player.press(" dn") == before
+  expect player.press(" dyn") == before
 }
 
 test "a flip in another puzzle doesn't replay this one's fan" {
@@ -86,8 +91,8 @@ fn Player.act(edit self, action: Action) {
     :move_right => @session.send_keys(right)
     :flip => @session.send_keys(" ")
     :hint => @session.send_keys("h")
-    :restart => @session.send_keys("r")
-    :deal => @session.send_keys("d")
+    :restart => @session.send_keys("ry")
+    :deal => @session.send_keys("dy")
     :wait_one_step => @session.advance(fan_step)
     :rest => @rest()
   }
@@ -190,7 +195,7 @@ test "a terminal that's too small pauses the game, and q still quits" {
 
 test "any keys leave the whole screen showing" (seed: Int, choices: List<u8>) {
   var player = Player(seed)
-  keys = [left, right, " ", "h", "r", "n", "p", "d"]
+  keys = [left, right, " ", "h", "r", "n", "p", "d", "y"]
   for choice in choices {
     screen = player.press(keys[choice % keys.size])
     expect screen.contains("start ·│") and screen.contains("target ·│") and not screen.contains("…")
@@ -199,7 +204,13 @@ test "any keys leave the whole screen showing" (seed: Int, choices: List<u8>) {
 
 // Plays the program and the plain version side by side. The plain version learns each puzzle from
 // the screen, when that first shows it.
-type Pair { player: Player, level: Level = 1, games: Map<Level, model.Game> = Map() }
+type Pair {
+  player: Player,
+  level: Level = 1,
+  games: Map<Level, model.Game> = Map(),
+  // The key, r or d, that's waiting for a y.
+  asked: Text? = none,
+}
 
 fn Pair.new(seed: Int) -> Pair {
   var pair = Pair { player: Player(seed) }
@@ -230,6 +241,18 @@ fn Pair.best_flip(self) -> Hint? { hint_for(@player.app.game().puzzle, model.bit
 
 fn Pair.press(edit self, key: Str) {
   _ = @player.press(key)
+  if @asked.take() is some(asked) {
+    if key == "y" { @play(asked) }
+  } else if key is "r" | "d" and @game().flips > 0 {
+    @asked = key
+  } else {
+    @play(key)
+  }
+
+  @compare()
+}
+
+fn Pair.play(edit self, key: Str) {
   match key {
     view.left => @game().move_by(-1)
     view.right => @game().move_by(1)
@@ -247,7 +270,6 @@ fn Pair.press(edit self, key: Str) {
   }
 
   if not @games.has(@level) { @learn_puzzle() }
-  @compare()
 }
 
 // Waits for the fan to finish, and then checks each part of the screen.
@@ -262,7 +284,12 @@ fn Pair.compare(edit self) {
   expect read_highlight(frame) == @game().highlight()
   expect text.contains("#  locked") == @game().puzzle.locks.contains("#")
   expect help.trim_end() == "←→ move  space flip  h hint  r restart  n next  p back  d deal  q quit"
-  expect status.trim_end() == @game().status(are_all_solved: solved == 12)
+  expect status.trim_end() == match @asked {
+    some("r") => restart_question
+    some(_) => deal_question
+    none => @game().status(are_all_solved: solved == 12)
+  }
+
   expect read_board(board_area(frame)) == @game().board(fan_depth: @game().puzzle.generations)
 }
 
@@ -284,7 +311,7 @@ fn Pair.solve_without_hints(edit self) {
 }
 
 fn any_key(choice: u8) -> Text {
-  keys = [left, right, " ", "h", "r", "n", "p", "d", "x"]  // The game has no use for x.
+  keys = [left, right, " ", "h", "r", "n", "p", "d", "y", "x", escape]  // The last two only say no.
   keys[choice % keys.size]
 }
 
@@ -320,11 +347,11 @@ test "every key does its job on every puzzle, before and after it's solved" {
   var pair = Pair(seed: 1)
   for _ in 1..level { pair.press("n") }
   for _ in 0..16 { pair.press(right) }
-  for key in [" ", left, "h", left, "h", "n", "p", "x", "r", " ", "d"] { pair.press(key) }
+  for key in [" ", left, "h", left, "h", "n", "p", "x", "r", "y", " ", "d", "y"] { pair.press(key) }
   pair.solve()
-  for key in [" ", left, right, "h", "p", "n", "r"] { pair.press(key) }
+  for key in [" ", left, right, "h", "p", "n", "y", "r", "y"] { pair.press(key) }
   pair.solve_without_hints()
-  pair.press("d")
+  for key in ["d", "y"] { pair.press(key) }
 }
 
 test "the screen shows the fan spreading a generation at a time" {
@@ -350,11 +377,6 @@ test "a fan that's left halfway goes on from there" {
   player.rest()
   expect player.app.game().fan_depth == 7
 }
-
-const escape = "\x1b"
-const restart_question = "Restart this puzzle? Press y to restart, or another key to keep it."
-const deal_question = "Deal a new puzzle? Press y to deal, or another key to keep this one."
-const solved_in_two = "Solved in 2 flips with 2 hints. Press n for the next puzzle."
 
 fn Player.status(edit self) -> Text {
   text = @look().text()
@@ -415,4 +437,59 @@ test "a question outlasts a resize, and isn't answered while the terminal is too
   _ = player.press(each("y", "n"))
   player.session.resize((72, 20))
   expect player.status() == restart_question and player.starting_row() == "..#..."
+}
+
+const keys_that_say_no: List<Text> = [
+  left,
+  right,
+  " ",
+  "h",
+  "r",
+  "n",
+  "p",
+  "d",
+  "x",
+  "é",
+  escape,
+  "\r",
+  "\t",
+  "\x7f",
+  // Up and F1
+  "\x1b[A",
+  "\x1bOP",
+  // Alt-Y, Ctrl-Y and Ctrl-L
+  "\x1by",
+  "\x19",
+  "\x0c",
+]
+
+test "a question changes only the status line, and any other key only takes it away" {
+  var player = Player(seed: 7)
+  _ = player.press(each("h ", "h h ", "ph h"))
+  player.rest()
+  before = player.look().runs()
+  ask = each("r", "d")
+  for key in keys_that_say_no {
+    _ = player.press(ask)
+    expect player.status() == if ask == "r" { restart_question } else { deal_question }
+    var asking = player.look().runs()
+    asking[min_rows - 2] = before[min_rows - 2]
+    expect asking == before
+
+    _ = player.press(key)
+    expect player.look().runs() == before
+  }
+}
+
+test "Ctrl-Z and pasted text don't answer a question" {
+  var player = Player(seed: 7)
+  before = player.press("h d")
+  expect player.press(each("\x1a", "\x1b[200~y\x1b[201~")) == before
+}
+
+test "a fan goes on spreading while a question shows" {
+  var player = Player(seed: 7)
+  _ = player.press("ph r")
+  player.rest()
+  expect player.app.game().fan_depth == 7 and player.status() == restart_question
 }

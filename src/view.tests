@@ -493,3 +493,15 @@ test "a fan goes on spreading while a question shows" {
   player.rest()
   expect player.app.game().fan_depth == 7 and player.status() == restart_question
 }
+
+test "the game can be played with Caps Lock on" {
+  var player = Player(seed: 7)
+  _ = player.press("H H ")
+  expect player.status() == solved_in_two
+  expect player.press("N").contains("Puzzle 2 of 12")
+  expect player.press("P").contains("Puzzle 1 of 12")
+  _ = player.press("DY")
+  expect player.target() == "#..#.#"
+  _ = player.press("Q")
+  expect player.session.has_quit()
+}

@@ -505,3 +505,21 @@ test "the game can be played with Caps Lock on" {
   _ = player.press("Q")
   expect player.session.has_quit()
 }
+
+// Returns the screen at this size after one more key, and whether the program has quit.
+fn outcome_of(key: Str, start: App, size: (Int, Int)) -> (Text, Bool) {
+  var player = Player { app: start, session: ui.Session.new(size) }
+  screen = player.press(key)
+  (screen, player.session.has_quit())
+}
+
+// This tries the whole alphabet, so it also covers any letter that's given a job later.
+test "a capital does just what its small letter does, whatever the screen shows" {
+  var player = Player(seed: 7)
+  _ = player.press(each("", "h", "h ", "h h ", "h r", "h d"))
+  size = each((min_columns, min_rows), (40, 10))
+  for letter in "abcdefghijklmnopqrstuvwxyz".chars {
+    small = "{letter}"
+    expect outcome_of(small.upper_ascii(), player.app, size) == outcome_of(small, player.app, size)
+  }
+}

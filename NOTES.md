@@ -13,6 +13,7 @@
 10. A new deal always changes the target.
 11. Once I've flipped a cell, that puzzle is never restarted or replaced unless I answer y to the question about it.
 12. Turning a question down leaves every puzzle exactly as it was, and has no effect on what a seed deals later.
+13. Caps Lock makes no difference to anything that I do.
 
 ## Other rules
 - Any puzzle can be played at any time, and each keeps its progress. After the last comes the first.

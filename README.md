@@ -19,6 +19,8 @@ to 16 cells, 7 generations and 4 locked cells.
 | y | Say yes to r or d, which ask first once you've flipped a cell. Another key keeps the puzzle |
 | q | Quit |
 
+A capital does the same as its small letter.
+
 ## Reading the screen
 - Each cell follows from the three above it. The chart shows all eight cases, and highlights the one at the cursor.
 - Beyond the wall at each edge, `·│`, cells are always off.

@@ -19,7 +19,7 @@ const key_help = "←→ move  space flip  h hint  r restart  n next  p back  d 
 pub fn show(edit app: App) {
   ui.with_size((columns, rows) => {
     // This comes first, since a question takes the keys that are left.
-    if ui.is_pressed(:char('q')) { ui.quit() }
+    if is_letter_pressed('q') { ui.quit() }
 
     if columns < min_columns or rows < min_rows {
       ui.text("Enlarge the terminal to {min_columns} by {min_rows}, or press q to quit.")
@@ -38,21 +38,26 @@ fn handle_keys(edit app: App) {
   if ui.is_pressed(:left) { app.move_left() }
   if ui.is_pressed(:right) { app.move_right() }
   if ui.is_pressed(:char(' ')) { app.flip() }
-  if ui.is_pressed(:char('h')) { app.ask_for_hint() }
-  if ui.is_pressed(:char('r')) { app.request(:restart) }
-  if ui.is_pressed(:char('n')) { app.next_puzzle() }
-  if ui.is_pressed(:char('p')) { app.previous_puzzle() }
-  if ui.is_pressed(:char('d')) { app.request(:deal) }
+  if is_letter_pressed('h') { app.ask_for_hint() }
+  if is_letter_pressed('r') { app.request(:restart) }
+  if is_letter_pressed('n') { app.next_puzzle() }
+  if is_letter_pressed('p') { app.previous_puzzle() }
+  if is_letter_pressed('d') { app.request(:deal) }
 }
 
 fn handle_answer(edit app: App) {
-  if ui.is_pressed(:char('y')) { app.answer_yes() }
+  if is_letter_pressed('y') { app.answer_yes() }
   ui.on_event(event => {
     // Ctrl-C and Ctrl-Z are left for the event loop, which quits or suspends.
     is_answer = event is :key(_, _) and event is not :key(:char('c' | 'z'), :ctrl)
     if is_answer { app.answer_no() }
     is_answer
   })
+}
+
+// Accepts the capital too, so that Caps Lock makes no difference.
+fn is_letter_pressed(letter: Char) -> Bool {
+  ui.is_pressed(:char(letter)) or ui.is_pressed(:char(letter.upper_ascii()))
 }
 
 fn header(app: App) {

@@ -523,3 +523,15 @@ test "a capital does just what its small letter does, whatever the screen shows"
     expect outcome_of(small.upper_ascii(), player.app, size) == outcome_of(small, player.app, size)
   }
 }
+
+test "a locked cell's message goes before a hint's, which comes back and isn't counted again" {
+  var player = Player(seed: 7)
+  before = player.press("ph{left}")
+  expect player.status() == "Cell 3 is locked, and can't be flipped."
+  expect player.press(" ") == before
+  _ = player.press(left)
+  expect player.board().cursor == ".#.............."
+  expect player.status() == "Hint: flip cell 4. Your nearest solution is 5 flips away."
+  _ = player.press("h ".repeat(5))
+  expect player.status() == "Solved in 5 flips with 5 hints. Press n for the next puzzle."
+}

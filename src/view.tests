@@ -535,3 +535,22 @@ test "a locked cell's message goes before a hint's, which comes back and isn't c
   _ = player.press("h ".repeat(5))
   expect player.status() == "Solved in 5 flips with 5 hints. Press n for the next puzzle."
 }
+
+// This asks nothing of the plain version, which could share a wrong order of messages.
+test "whenever Space doesn't flip a cell, the status line says why" {
+  var player = Player(seed: 1)
+  player.go_to(each(1..=last_level))
+  _ = player.press(each("", "h", "h h", "h ".repeat(16)))
+  _ = player.press(left.repeat(16))
+  for column in 0..player.starting_row().size {
+    var trial = Player { app: player.app, session: ui.Session.new((min_columns, min_rows)) }
+    _ = trial.press(" ")
+    if player.app.game().is_won() {
+      expect trial.status().starts_with("Solved in")
+    } else if trial.starting_row() == player.starting_row() {
+      expect trial.status() == "Cell {column + 1} is locked, and can't be flipped."
+    }
+
+    _ = player.press(right)
+  }
+}

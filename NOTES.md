@@ -26,7 +26,7 @@
 - A row that differs in a locked cell is no solution, even if it reaches the target, so no hint leads to it.
 - A hint names the leftmost cell that differs from a nearest solution. Asking again before a flip doesn't count as another hint.
 - A hint goes by flips, so following one can turn more cells red for a while.
-- The cursor stops at the ends of the row, and can rest on a locked cell. The status line then says that it's locked, unless a hint or a win is showing.
+- The cursor stops at the ends of the row, and can rest on a locked cell. The status line then says that it's locked, unless a question or a win is showing. A hint shows again once the cursor is on an unlocked cell, and isn't counted again.
 - r and d ask first whenever a flip is counted, even if the puzzle is solved or the flip was flipped back. A hint alone doesn't make them ask.
 - A question takes the place of any other message, and changes nothing else. A fan goes on spreading behind it.
 - While a question shows, q and Ctrl-C still quit, and Ctrl-Z suspends and keeps the question. Any other key but y only takes it away. With no question, y does nothing.

@@ -137,11 +137,11 @@ pub fn Game.status(self, are_all_solved: Bool) -> Text {
     return "Solved in {counted(@flips, "flip")} with {counted(@hints, "hint")}. {advice}"
   }
 
+  if @puzzle.locks[@cursor] == '#' { return "Cell {@cursor + 1} is locked, and can't be flipped." }
   if @hint is some((column, flips_left)) {
     return "Hint: flip cell {column + 1}. Your nearest solution is {counted(flips_left, "flip")} away."
   }
 
-  if @puzzle.locks[@cursor] == '#' { return "Cell {@cursor + 1} is locked, and can't be flipped." }
   misses = @misses().count("#")
   verb = if misses == 1 { "misses" } else { "miss" }
   "{counted(misses, "cell")} {verb} the target. Flip cells in the top row until none is red."

@@ -90,14 +90,14 @@ fn status_line(app: App) {
     }
 
     ui.label("Solved in {effort}. {advice}", style: board.match_style)
+  } else if not game.puzzle.can_flip(game.cursor) {
+    ui.label("Cell {game.cursor + 1} is locked, and can't be flipped.")
   } else if game.hint is some(hint) {
     flips = hint.flips_left.with_noun("flip", "flips")
     ui.label(
       "Hint: flip cell {hint.column + 1}. Your nearest solution is {flips} away.",
       style: Style { color: :magenta },
     )
-  } else if not game.puzzle.can_flip(game.cursor) {
-    ui.label("Cell {game.cursor + 1} is locked, and can't be flipped.")
   } else {
     misses = game.misses().count_ones().with_noun("cell misses", "cells miss")
     ui.label("{misses} the target. Flip cells in the top row until none is red.")

@@ -1,4 +1,5 @@
 // Solves the largest puzzle by its hints in the built program, PROGRAM, on a terminal of its own.
+// Then it turns down a restart, and says yes to a new deal with Caps Lock on.
 import exec
 import net
 import settings
@@ -34,6 +35,15 @@ fn main() {
   terminal.add("h ".repeat(12).bytes)
   wait_for(terminal, edit screen, "Solved in")
   wait_for(terminal, edit screen, "Puzzle 12 of 12, 1 solved")
+
+  terminal.add("r".bytes)
+  wait_for(terminal, edit screen, "Restart this puzzle?")
+  terminal.add("\x1b".bytes)
+  wait_for(terminal, edit screen, "Solved in")
+  terminal.add("D".bytes)
+  wait_for(terminal, edit screen, "Deal a new puzzle?")
+  terminal.add("Y".bytes)
+  wait_for(terminal, edit screen, "Puzzle 12 of 12, 0 solved")
   terminal.add("q".bytes)
 
   // Read to the end, since it can't end while the terminal's buffer is full.

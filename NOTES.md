@@ -31,4 +31,5 @@
 - A question takes the place of any other message, and changes nothing else. A fan goes on spreading behind it.
 - While a question shows, q and Ctrl-C still quit, and Ctrl-Z suspends and keeps the question. Any other key but y only takes it away. With no question, y does nothing.
 - Pasted text doesn't answer a question, and nor does a key that the terminal library can't name, such as the keypad's 5 with Num Lock off.
+- Esc followed within 50 ms by another key is read as that key with Alt, so the two together only take a question away.
 - While the terminal is too small, the game's only key is q, and a question waits.

@@ -36,19 +36,24 @@ A capital does the same as its small letter.
 - Each generation follows from the one above by the rule, with off cells beyond the edges.
 - Each of the twelve puzzles always has its own level's rule, size and number of locks, and opens at least that level's number of flips from a solution.
 - The puzzle that you get, at first or after a restart or a new deal, is unsolved, with its unlocked cells off and no flips or hints counted. A restart keeps the puzzle, and a new deal has a different target from the one that it replaces.
+- Once you've flipped a cell, that puzzle is never restarted or replaced, and a win is never lost, unless you say yes to a question about it. A yes does what was asked, and with no question it changes no puzzle. With no flip counted, a restart or a new deal happens at once.
+- Asking a question, or turning it down, changes no puzzle and nothing that will be dealt later.
 - Moving takes the cursor one cell, stops at the ends, and changes nothing else in your game. A hint changes no cell.
 - Nothing that you do changes a puzzle that isn't on the screen. Going to the next or the previous puzzle changes none of them.
 
 ## Where the proofs stop
-- They cover each action, such as a flip or a restart, but not which key calls it, or anything that's drawn.
+- They cover each action, such as a flip or a yes, but not which key calls it, or anything that's drawn.
+- That you can't change puzzles while a question shows is checked on every call.
 - The dealer checks each puzzle as it deals it, and draws again if it's too easy or repeats the target. That it soon finds one is only tested.
 - They take each level's numbers from the table in src/levels.stet. Tests check that the levels grow, and the sizes of the first and the last.
 - Only the search for a hint is proved to always finish without a panic. The rest is proved of calls that finish, and checks its indexes and sums at run time.
 
 ## What's only tested
 - The keys and the screen. Generated keys are played beside a plain version of the game, on every level and at many sizes. After each, the board, the status line, the count of solved puzzles and the chart's highlight are read back from the screen and compared.
+- That only y says yes, that other keys only take a question away, and that a question outlasts a resize.
+- That each capital does what its small letter does, and that the status line says why whenever Space can't flip a cell.
 - The marks. The `▼`, a `#`, a `×` and the cell's number are checked in every column of every level's width.
 - That a puzzle looks just as you left it, whatever you did in another.
 - The chart, for all 256 rules, and the fan's spread.
 - That targets and locks vary, that `--seed` repeats a deal, and that the terminal is put back.
-- A script solves the largest puzzle in the built program.
+- A script solves the largest puzzle in the built program, and answers both questions.

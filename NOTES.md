@@ -1,5 +1,8 @@
 # Notes
 
+## Open questions
+- What should a running game do if some other file takes its file's place, as when I remove the file and start a second copy? For now it never overwrites that file, even once the second copy has ended. It shows "NOT SAVED" until the name is free, or holds what it last saved.
+
 ## Rules that must always hold
 1. Every puzzle can be solved without changing a locked cell.
 2. Any starting row that reaches the target wins, and no other row does.
@@ -14,11 +17,13 @@
 11. Once I've flipped a cell, that puzzle is never restarted or replaced unless I answer y to the question about it.
 12. Turning a question down leaves every puzzle exactly as it was, and has no effect on what a seed deals later.
 13. Caps Lock makes no difference to anything that I do.
+14. Stopping and starting again, at any point and in any way, makes no difference to a saved game: I get the puzzles, hints, counts and deals of one unbroken run.
+15. No file, whatever it holds, crashes the program or gives me a game that breaks one of these rules.
+16. A refused file is never changed, and two copies never play from one file at once.
 
 ## Other rules
 - Any puzzle can be played at any time, and each keeps its progress. After the last comes the first.
 - A flip's yellow highlight spreads only while its puzzle is on the screen.
-- Nothing is saved when the program ends.
 - A puzzle opens with all its unlocked cells off, at least 2 flips from a solution at the first level and 5 at the last.
 - A solved puzzle takes no more flips. Restarting it or dealing again makes it unsolved, and resets its counts of flips and hints.
 - A new deal's target need only differ from the one that it replaces. An earlier target may come back.
@@ -33,3 +38,11 @@
 - Pasted text doesn't answer a question, and nor does a key that the terminal library can't name, such as the keypad's 5 with Num Lock off.
 - Esc followed within 50 ms by another key is read as that key with Alt, so the two together only take a question away.
 - While the terminal is too small, the game's only key is q, and a question waits.
+- A highlight comes back fully spread, and a question doesn't come back.
+- Only a change to what comes back is saved, or tries a failed save again. A spreading fan, a question and a key that does nothing aren't such changes.
+- Only q tries a failed save once more. Ctrl-C and signals end the program with no message.
+- The file has a checksum, so an edit makes it damaged even if the rules would allow the result. So does a count of more than 2^62 flips, which no play can reach.
+- A game whose file can be read but not written carries on, and shows "NOT SAVED" at its first change.
+- If the file is removed during play, the next change writes it again.
+- If FILE is a symbolic link, the game is kept in the file that it leads to, which is in use under either name. A folder, a pipe or a device can't be used.
+- Having no terminal is reported before anything about HOME or the file.

@@ -48,6 +48,18 @@ pub spec fn is_of_level(puzzle: Puzzle, level: Level) -> Bool {
     }
 }
 
+// Tests a puzzle that didn't come from the dealer.
+pub fn fits_level(puzzle: Puzzle, level: Level) -> Bool {
+  claim never panics
+  claim result == is_of_level(puzzle, level)
+
+  difficulty = difficulty_of(level)
+  puzzle.automaton == difficulty.automaton
+    and puzzle.locked.count_ones() == difficulty.locks
+    and (puzzle.locked & ~all_on(difficulty.automaton.width)) == 0
+    and distance(puzzle.opening, nearest_solution(puzzle, puzzle.opening)) >= difficulty.min_flips
+}
+
 pub fn deal(level: Level, edit rng: Rng) -> Puzzle {
   claim is_of_level(result, level)
   claim not result.is_reached_by(result.opening)

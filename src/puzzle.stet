@@ -12,12 +12,40 @@ pub type Puzzle {
   // Every puzzle can be solved without changing a locked cell.
   claim any row: Row { @is_solution(row) }
   // Only a locked cell can be on when a puzzle opens.
-  claim (@opening & ~@locked) == 0
+  claim (@opening & ~(@locked & all_on(@automaton.width))) == 0
 
 // Makes a puzzle that `solution` solves. That row isn't kept, so nothing can favor it over another.
 pub fn Puzzle.new(automaton: Automaton, solution: Row, locked: Row) -> Puzzle {
   row = solution & all_on(automaton.width)
   Puzzle { automaton, target: automaton.outcome(row), locked, opening: row & locked }
+}
+
+// Makes the puzzle that has these parts, if there is one. It looks for a solution to make sure.
+pub fn Puzzle.restore(automaton: Automaton, target: Row, locked: Row, opening: Row) -> Puzzle? {
+  claim never panics
+  claim if result is some(puzzle) { puzzle.has_parts(automaton, target, locked, opening) }
+  claim every puzzle: Puzzle {
+    if puzzle.has_parts(automaton, target, locked, opening) { result == puzzle }
+  }
+
+  for number in 0..Int(all_on(automaton.width)) + 1 {
+    row = u16(number)
+    if (row & locked) == opening and automaton.outcome(row) == target {
+      return Puzzle(automaton, row, locked)
+    }
+  }
+
+  none
+}
+
+spec fn Puzzle.has_parts(
+  self,
+  automaton: Automaton,
+  target: Row,
+  locked: Row,
+  opening: Row,
+) -> Bool {
+  @automaton == automaton and @target == target and @locked == locked and @opening == opening
 }
 
 pub fn Puzzle.can_flip(self, column: Column) -> Bool {

@@ -24,3 +24,24 @@ test "the target is where the plain version takes the solution" (rule: u8, row: 
   puzzle = Puzzle(Automaton { rule, width: 16, generations: 7 }, row, locked)
   expect puzzle.target == bits(model.run(rule, 7, picture(row, 16))) and puzzle.is_solution(row)
 }
+
+test "a puzzle is restored from its parts just if the plain version can solve it" (
+  rule: u8,
+  target: u8,
+  locked: u8,
+  row: u8,
+) {
+  opening = row & locked
+  restored = Puzzle.restore(Automaton { rule, width: 8, generations: 2 }, target, locked, opening)
+  flips = model.fewest_flips(rule, 2, picture(opening, 8), picture(locked, 8), picture(target, 8))
+  expect (restored is none) == (flips is none)
+  if restored is some(puzzle) {
+    expect puzzle.target == target and puzzle.locked == locked and puzzle.opening == opening
+  }
+}
+
+test "a puzzle isn't restored with an unlocked cell on, or a target that's off the board" {
+  expect Puzzle.restore(rule_90, bits("#...#"), locked: 0, opening: 0) is not none
+  expect Puzzle.restore(rule_90, bits("#...#"), locked: 0, opening: bits("..#..")) is none
+  expect Puzzle.restore(rule_90, bits("#...##"), locked: 0, opening: 0) is none
+}

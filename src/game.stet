@@ -1,7 +1,8 @@
 // The player's attempt at one puzzle. This module knows nothing about the screen.
+import ./automaton { Automaton }
 import ./hints { Hint, hint_for }
 import ./puzzle { Puzzle }
-import ./rows { Column, Row, flipped, is_on }
+import ./rows { Column, Row, distance, flipped, is_on }
 
 pub type Game {
   pub readonly puzzle: Puzzle,
@@ -22,6 +23,9 @@ pub type Game {
   claim 0 <= @fan_depth <= @puzzle.automaton.generations
   // The row never changes without a flip being counted.
   claim @flips_made > 0 or (@flips_made == 0 and @row == @puzzle.opening)
+  claim could_flips_lead_to(@puzzle, @previous_row, @row, @flips_made)
+  // At most one hint is counted for each row that the player has had.
+  claim Int(@hint is not none) <= @hints_taken <= @flips_made + Int(@hint is not none)
   // A hint that's showing is never left over from an earlier row.
   claim @hint is none or @hint == hint_for(@puzzle, @row)
   claim every method { @puzzle == old @puzzle }
@@ -35,6 +39,75 @@ pub fn Game.new(puzzle: Puzzle) -> Game {
 
   row = puzzle.opening
   Game { puzzle, row, previous_row: row, fan_depth: puzzle.automaton.generations }
+}
+
+// What's kept of a game between runs. Its level gives the automaton, and a hint is found again.
+pub data SavedGame {
+  target: Row,
+  locked: Row,
+  opening: Row,
+  row: Row,
+  previous_row: Row,
+  cursor: Int,
+  shows_hint: Bool,
+  flips_made: Int,
+  hints_taken: Int,
+}
+
+// No play could make more, and a count that's any nearer to an Int's limit might overflow.
+pub const max_saved_flips = 1 << 62
+
+pub fn Game.saved(self) -> SavedGame {
+  SavedGame {
+    target: @puzzle.target,
+    locked: @puzzle.locked,
+    opening: @puzzle.opening,
+    row: @row,
+    previous_row: @previous_row,
+    cursor: @cursor,
+    shows_hint: @hint is not none,
+    flips_made: @flips_made,
+    hints_taken: @hints_taken,
+  }
+}
+
+// Returns none for what the rules forbid.
+pub fn Game.restore(automaton: Automaton, saved: SavedGame) -> Game? {
+  claim never panics
+  claim if result is some(game) { game.puzzle.automaton == automaton and game.saved() == saved }
+  claim every game: Game {
+    if game.puzzle.automaton == automaton
+        and game.saved() == saved
+        and game.flips_made <= max_saved_flips {
+      result is some(restored) and restored.is_resumed_from(game)
+    }
+  }
+
+  SavedGame { row, previous_row, cursor, shows_hint, flips_made, hints_taken, .. } = saved
+  puzzle = try Puzzle.restore(automaton, saved.target, saved.locked, saved.opening)
+  is_possible = puzzle.allows(row)
+    and 0 <= cursor < automaton.width
+    and flips_made <= max_saved_flips
+    and could_flips_lead_to(puzzle, previous_row, row, flips_made)
+    and Int(shows_hint) <= hints_taken <= flips_made + Int(shows_hint)
+  if not is_possible { return none }
+
+  hint: Hint? = if shows_hint { try hint_for(puzzle, row) } else { none }
+  fan_depth = automaton.generations
+  Game { puzzle, row, previous_row, fan_depth, cursor, hint, flips_made, hints_taken }
+}
+
+// Returns whether this many flips could end with one from `previous_row` to `row`.
+fn could_flips_lead_to(puzzle: Puzzle, previous_row: Row, row: Row, flips: Int) -> Bool {
+  if flips <= 0 {
+    return flips == 0 and row == puzzle.opening and previous_row == row
+  }
+
+  puzzle.allows(previous_row)
+    and not puzzle.is_reached_by(previous_row)
+    and distance(previous_row, row) == 1
+    and distance(puzzle.opening, previous_row) < flips
+    and distance(puzzle.opening, row) % 2 == flips % 2
 }
 
 // The board draws these cells in red.
@@ -142,6 +215,10 @@ pub spec fn Game.is_after_hint(self, before: Game) -> Bool {
 
 pub spec fn Game.is_after_spread(self, before: Game) -> Bool {
   self == Game { ..before, fan_depth: min(before.fan_depth + 1, @puzzle.automaton.generations) }
+}
+
+pub spec fn Game.is_resumed_from(self, before: Game) -> Bool {
+  self == Game { ..before, fan_depth: before.puzzle.automaton.generations }
 }
 
 pub spec fn Game.keeps_progress_of(self, before: Game) -> Bool {

@@ -1,13 +1,15 @@
 // A puzzle for each level, and which of them is on the screen. Each keeps its progress while the
 // player looks at another. The keys can change a game only through App's methods.
 import random { Rng }
-import ./game { Game }
-import ./levels { Level, deal, deal_another, is_of_level, last_level }
+import ./game { Game, SavedGame, max_saved_flips }
+import ./levels { Level, deal, deal_another, difficulty_of, fits_level, is_of_level, last_level }
 
 // The two ways to give up an attempt at a puzzle.
 pub type Reset = restart | deal
 
 pub type App {
+  // The seed that the first puzzles were dealt from.
+  pub readonly seed: Int,
   pub readonly level: Level = 1,
   // What the player has been asked to confirm, for the puzzle on the screen.
   pub readonly question: Reset? = none,
@@ -19,6 +21,7 @@ pub type App {
   claim every method {
     every at in 0..last_level { at == old @level - 1 or @games[at] == (old @games)[at] }
   }
+  claim every method { @seed == old @seed }
   claim every method except [next_puzzle, previous_puzzle] { @level == old @level }
   // Only a reset can replace a puzzle, and `is_after_reset` says that it has to be a deal.
   claim every method except [request, answer_yes, carry_out] {
@@ -35,12 +38,42 @@ pub type App {
   }
 
 pub fn App.new(seed: Int) -> App {
-  claim result.level == 1
+  claim result.level == 1 and result.seed == seed
   claim every game in result.games { game.is_fresh() and not game.is_won() }
 
   var rng = random.new(seed)
   games = List.filled_by(last_level, at => Game(deal(at + 1, edit rng)))
-  App { games, rng }
+  App { seed, games, rng }
+}
+
+// What's kept between runs. A question isn't, since leaving turns it down.
+pub data SavedApp { seed: Int, level: Level, games: List<SavedGame>, rng: Rng }
+
+pub fn App.saved(self) -> SavedApp {
+  claim @is_saved_as(result)
+
+  SavedApp { seed: @seed, level: @level, games: @games.map(game => game.saved()), rng: @rng }
+}
+
+// Returns none for what the rules forbid.
+pub fn App.restore(saved: SavedApp) -> App? {
+  claim never panics
+  claim if result is some(app) { app.is_saved_as(saved) and app.question is none }
+  claim every app: App {
+    if app.is_saved_as(saved) and app.games.all(game => game.flips_made <= max_saved_flips) {
+      result is some(restored) and restored.is_resumed_from(app)
+    }
+  }
+
+  if saved.games.size != last_level { return none }
+  var games = List<Game>()
+  for at in 0..last_level {
+    game = try Game.restore(difficulty_of(at + 1).automaton, saved.games[at])
+    if not fits_level(game.puzzle, at + 1) { return none }
+    games.push(game)
+  }
+
+  App { seed: saved.seed, level: saved.level, games, rng: saved.rng }
 }
 
 pub fn App.game(self) -> read Game { @games[@level - 1] }
@@ -140,4 +173,21 @@ spec fn App.is_after_reset(self, before: App, reset: Reset) -> Bool {
 // Every game is as it was, and so is what will be dealt next.
 spec fn App.has_puzzles_of(self, before: App) -> Bool {
   @games == before.games and identical(@rng, before.rng)
+}
+
+spec fn App.is_saved_as(self, saved: SavedApp) -> Bool {
+  saved.seed == @seed
+    and saved.level == @level
+    and identical(saved.rng, @rng)
+    and saved.games.size == last_level
+    and every at in 0..last_level { saved.games[at] == @games[at].saved() }
+}
+
+// All is as it was, except that no question shows and every fan has spread.
+spec fn App.is_resumed_from(self, before: App) -> Bool {
+  @seed == before.seed
+    and @level == before.level
+    and @question is none
+    and identical(@rng, before.rng)
+    and every at in 0..last_level { @games[at].is_resumed_from(before.games[at]) }
 }

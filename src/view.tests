@@ -554,3 +554,45 @@ test "whenever Space doesn't flip a cell, the status line says why" {
     _ = player.press(right)
   }
 }
+
+// Stops the program, and starts it again from what it would have saved.
+fn Player.come_back(edit self) {
+  app = App.restore(@app.saved()) else panic("the game was refused")
+  self = Player { app, session: ui.Session.new((min_columns, min_rows)) }
+}
+
+// Single keys seldom make much progress, so one step follows a hint.
+type Visit = press(u8) | follow_hint | come_back
+type Visits = List<Visit> where it.size <= 24
+
+test "stopping and starting again makes no difference to what any keys show" (
+  seed: Int,
+  visits: Visits,
+) {
+  set_time_limit(120s)
+  var unbroken = Player(seed), broken = Player { ..unbroken }
+  for visit in visits + [:come_back] {
+    keys = match visit {
+      :press(choice) => any_key(choice)
+      :follow_hint => "h "
+      :come_back => {
+        broken.come_back()
+        _ = unbroken.press("x")  // Leaving turns a question down.
+        ""
+      }
+    }
+
+    expect broken.look_after(keys) == unbroken.look_after(keys)
+  }
+
+  // This looks at every puzzle, and at the next deal.
+  for keys in List.filled(last_level, "n") + ["dy"] {
+    expect broken.look_after(keys) == unbroken.look_after(keys)
+  }
+}
+
+fn Player.look_after(edit self, keys: Str) -> List<List<tui.Run>> {
+  _ = @press(keys)
+  @rest()
+  @look().runs()
+}

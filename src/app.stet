@@ -1,5 +1,6 @@
 // A puzzle for each level, and which of them is on the screen. Each keeps its progress while the
 // player looks at another. The keys can change a game only through App's methods.
+import bytes { Bytes }
 import random { Rng }
 import ./game { Game, SavedGame, max_saved_flips }
 import ./levels { Level, deal, deal_another, difficulty_of, fits_level, is_of_level, last_level }
@@ -48,6 +49,7 @@ pub fn App.new(seed: Int) -> App {
 
 // What's kept between runs. A question isn't, since leaving turns it down.
 pub data SavedApp { seed: Int, level: Level, games: List<SavedGame>, rng: Rng }
+pub SavedApp is Bytes { is_saved = true }
 
 pub fn App.saved(self) -> SavedApp {
   claim @is_saved_as(result)

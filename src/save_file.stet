@@ -1,0 +1,96 @@
+// A file that one running copy has to itself, and replaces whole at each save.
+//
+// The lock is on the file itself, so it holds under every name that the file has, and nothing is
+// left beside it. Each new version is locked before it's given the name, so the file is never free
+// between two saves. `io.save` can't do that, which is why this calls Disk.
+import file_details
+import io
+import system { Disk, FsError, Overwrite }
+
+pub type SaveFile {
+  path: Path,
+  // The version that this copy has locked, and what's in it. There's none until the file exists.
+  held: io.File? = none,
+  pub readonly contents: List<u8>? = none,
+}
+
+// Fails with :busy if another copy has the file. A missing file is made by the first save.
+pub fn SaveFile.open(path: Path, max_bytes: Size) -> SaveFile {
+  target = file_details.resolve_link(path)
+  file = open_locked(target) else return SaveFile { path: target }
+  SaveFile { path: target, contents: file.read_all(max_bytes), held: file }
+}
+
+// Replaces only this copy's own file. If another has taken its name, this fails with :busy,
+// :exists or :changed.
+pub fn SaveFile.save(edit self, contents: [u8]) {
+  overwrite: Overwrite = if @reclaim() { :writable } else { :nothing }
+  name = @path.name() else fail io.error(@path, :is_folder)
+  folder = match Disk.open_to_change(:path(@path)) {
+    :ok(handle) => handle
+    :failed(reason) => fail io.error(@path, reason)
+  }
+
+  draft = match Disk.draft(folder, name.bytes, overwrite, none) {
+    :ok(handle) => io.File.of(handle, @path.display())
+    :failed(reason) => fail io.error(@path, reason)
+  }
+
+  fill_and_publish(draft, contents) catch e {
+    // A rename that's reported as failed may still have happened.
+    if not is_at(draft, @path) {
+      _ = Disk.unlink(draft.handle)  // If this fails too, the next save removes it.
+      fail e
+    }
+  }
+
+  @held = draft
+  @contents = copy contents
+  io.sync_parent(@path)
+}
+
+// Returns whether there's a file at the path, once it's sure that any such file is this copy's.
+// While a game runs, its file may be removed, begun again by another copy, or put back.
+fn SaveFile.reclaim(edit self) -> Bool {
+  if @held is some(file) and is_at(file, @path) { return true }
+  file = open_locked(@path) else return false
+  ours = @contents else fail file.error(:exists)
+  if file.size() != ours.size or file.read_all(ours.size) != ours { fail file.error(:changed) }
+  @held = file
+  true
+}
+
+fn fill_and_publish(draft: io.File, contents: [u8]) {
+  draft.lock(wait: 0s)
+  draft.add(contents)
+  draft.sync()
+  match Disk.publish(draft.handle, even_if_canceled: true, stays_open: true) {
+    :done => {}
+    :failed(reason) => fail draft.error(reason)
+    else => fail draft.error(:other)
+  }
+}
+
+// Returns none if there's no file.
+fn open_locked(path: Path) -> io.File? {
+  kind = (try io.stat(path)).kind
+  if kind is not :file {
+    fail io.error(path, if kind is :folder { :is_folder } else { :not_file })
+  }
+
+  // In this mode, even a file that the user may only read can be locked.
+  file = match Disk.open(:path(path), :manage, :default) {
+    :ok(handle) => io.File.of(handle, path.display())
+    :failed(reason) => fail io.error(path, reason)
+  }
+
+  file.lock(wait: 0s)
+
+  // Another copy has just saved, and let go of this version for a newer one.
+  if not is_at(file, path) { fail file.error(:busy) }
+  file
+}
+
+fn is_at(file: io.File, path: Path) -> Bool {
+  io.stat(path) is some(named) and named.is_same_file(file.stat())
+}

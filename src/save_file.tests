@@ -1,0 +1,108 @@
+import system { FakeDisk }
+import tasks
+
+with Fs, Disk, FileInfo, FileControl = FakeDisk.new()
+
+fn opened(path: Path) -> SaveFile { SaveFile.open(path, max_bytes: 100) }
+
+fn saved(path: Path, contents: Str) -> SaveFile {
+  var file = opened(path)
+  file.save(contents)
+  file
+}
+
+test "a file is made by its first save, and nothing is left beside it" {
+  var file = opened("g")
+  expect file.contents is none and io.list_names(".").is_empty()
+  file.save("one")
+  file.save("two")
+  expect io.list_names(".") == ["g"]
+  _ = take file
+  expect opened("g").contents == copy "two".bytes
+}
+
+test "a file is in use under any name, and only until its owner lets go" {
+  file_details.make_symlink("g", "link")
+  var file = saved(each("g", "link"), "one")
+  file.save("two")
+  file_details.make_hard_link("g", "twin")
+  expect opened(each("g", "./g", "link", "twin")) fails io.Error { reason: :busy, .. }
+  _ = saved("other", "three")
+  _ = take file
+  expect opened("link").contents == copy "two".bytes and io.read_text("g") == "two"
+}
+
+test "a file that may only be read is still locked, and isn't replaced" {
+  io.save("g", "one")
+  file_details.chmod("g", 0o444)
+  var file = opened("g")
+  expect opened("g") fails io.Error { reason: :busy, .. }
+  expect file.save("two") fails io.Error { reason: :denied, .. }
+  expect io.read_text("g") == "one"
+}
+
+test "a folder or a pipe isn't opened" {
+  io.make_folders("folder")
+  file_details.make_pipe("pipe", 0o600)
+  expect opened("folder") fails io.Error { reason: :is_folder, .. }
+  expect opened("pipe") fails io.Error { reason: :not_file, .. }
+}
+
+test "a file that's removed, or put back from a copy, is saved and locked again" {
+  var file = saved("g", "one")
+  io.remove("g")
+  if each(false, true) { io.save("g", "one") }
+  file.save("two")
+  expect io.read_text("g") == "two"
+  expect opened("g") fails io.Error { reason: :busy, .. }
+}
+
+test "a file that another copy has begun in its place is never overwritten" {
+  var first = saved("g", "one")
+  io.remove("g")
+  second = saved("g", "new")
+  expect first.save("two") fails io.Error { reason: :busy, .. }
+  _ = take second
+  expect first.save("two") fails io.Error { reason: :changed, .. }
+  expect io.read_text("g") == "new"
+}
+
+test "whichever step of a save fails, the file stays whole and in use, and the next save works" {
+  var file = saved("g", "one")
+  Fs.failing_changes = [Fs.changes_tried + each(0..8)]
+  var is_saved = true
+  file.save("two") catch _ { is_saved = false }
+  Fs.failing_changes = []
+  expect io.read_text("g") == "two" or (io.read_text("g") == "one" and not is_saved)
+  expect opened("g") fails io.Error { reason: :busy, .. }
+  expect io.list_names(".") == ["g"]
+  file.save("three")
+  expect io.read_text("g") == "three"
+}
+
+test "a power cut at any step leaves the old file or the new, and loses no finished save" {
+  var file = saved("g", "one")
+  Disk.power_loss_after = each(0..8)
+  var is_saved = true
+  file.save("two") catch _ { is_saved = false }
+  _ = take file
+  Disk.restart(each(0..10))
+  expect io.read_text("g") == "two" or (io.read_text("g") == "one" and not is_saved)
+}
+
+// Adds a letter to the file twice, and returns how many were added.
+fn take_a_turn() -> Int {
+  var file = opened("g") catch io.Error { reason: :busy, .. } { return 0 }
+  if file.contents is none {
+    file.save("") catch io.Error { reason: :busy | :exists, .. } { return 0 }
+  }
+
+  for _ in 0..2 { file.save(concat([file.contents else [], "x"])) }
+  2
+}
+
+test "copies that start at the same time never have the file together" {
+  if each(false, true) { io.save("g", "") }
+  added = simulate(only: [], () => tasks.map_index(3, _ => take_a_turn() + take_a_turn()))
+  expect added.sum() > 0 and io.read("g").size == added.sum()
+}

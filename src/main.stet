@@ -2,15 +2,20 @@
 import cli
 import io
 import screen_io { ScreenIo }
+import system { unquoted_line }
 import terminal
 import extra/term_ui as ui
 import ./app { App }
+import ./autosave { Autosave, Refusal, Saver }
 import ./view
 
 // A puzzle: flip cells in the starting row until a cellular rule turns it into the target.
-data Options is cli.Cli {
-  seed: Int?,  // deal the same puzzles each time
+data Options {
+  seed: Int?,       // deal the same puzzles each time
+  save: cli.File?,  // keep the game in FILE
 }
+
+Options is cli.Cli { save as "--save FILE" }
 
 // How long the program has to finish after a signal such as SIGTERM.
 const time_to_stop = 5s
@@ -20,7 +25,7 @@ fn run_on_screen(edit app: App) -> ui.Ending {
   (ending, received) = terminal.full_screen(time_to_stop, screen => with ScreenIo = screen.io() {
     options = ui.Options { uses_mouse: false }
     ui.run(edit app, options, (edit draft, edit provider) => with ui.View = edit provider {
-      view.show(edit draft)
+      view.show(edit draft, autosave.keep)
     })
   })
 
@@ -29,10 +34,8 @@ fn run_on_screen(edit app: App) -> ui.Ending {
   ending
 }
 
-fn main() -> u8 {
-  options = cli.read<Options>("starting-row") catch e { return cli.report(e) }
-  var app = App(options.seed else Random.below(Int.max_value()))
-  ending = run_on_screen(edit app) catch e {
+fn play(take app: App, take saver: Saver) -> u8 {
+  ending = with Autosave = take saver { run_on_screen(edit app) } catch e {
     return io.report(1, "starting-row: can't use the terminal: {e}")
   }
 
@@ -40,4 +43,28 @@ fn main() -> u8 {
     :quit => 0
     :interrupted => 130  // as a shell reports Ctrl-C
   }
+}
+
+fn report(path: Path, refusal: Refusal) -> u8 {
+  file = unquoted_line(path.display())
+  io.report(1, match refusal {
+    :in_use => "starting-row: {file} is in use by another game"
+    :damaged => "starting-row: {file} isn't a saved game, or is damaged"
+    :not_from_seed(seed) => "starting-row: {file} holds a game that didn't begin from seed {seed}"
+    :unusable(reason) => "starting-row: can't use {file}: {reason}"
+  })
+}
+
+fn main() -> u8 {
+  options = cli.read<Options>("starting-row") catch e { return cli.report(e) }
+
+  // With no terminal, `play` only reports that, so no file should be touched first.
+  has_terminal = Terminal.is_terminal(:input) and Terminal.is_terminal(:output)
+  if has_terminal and options.save is some(file) {
+    path = file.path()
+    (app, saver) = autosave.open(path, options.seed) catch e { return report(path, e) }
+    return play(app, saver)
+  }
+
+  play(autosave.new_game(options.seed), Saver.throwaway())
 }

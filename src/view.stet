@@ -16,7 +16,8 @@ const fan_step = 45ms
 // `ui.key_help` would need two lines for these.
 const key_help = "←→ move  space flip  h hint  r restart  n next  p back  d deal  q quit"
 
-pub fn show(edit app: App) {
+// Calls `save` once the keys have been handled, and before anything is drawn.
+pub fn show(edit app: App, save: fn(App)) {
   ui.with_size((columns, rows) => {
     // This comes first, since a question takes the keys that are left.
     if is_letter_pressed('q') { ui.quit() }
@@ -26,6 +27,7 @@ pub fn show(edit app: App) {
     } else {
       if app.question is none { handle_keys(edit app) } else { handle_answer(edit app) }
       if app.game().is_fanning() and ui.every("fan", fan_step) { app.spread_fan() }
+      save(app)
       header(app)
       board_and_chart(app.game())
       status_line(app)

@@ -1,0 +1,177 @@
+// These tests run copies of the real main on a simulated machine, each on a terminal of its own.
+import file_details
+import extra/tui
+import server/scenarios {
+  HostProcess, becomes_true, main_host, read_file_bytes, run_command, start_command, wait,
+  write_file,
+}
+import ./main
+import ./model
+import ./screen { board_area, read_board }
+
+const right = "\x1b[C"
+const ctrl_c = "\x03"
+const solved_in_two = "Solved in 2 flips with 2 hints. Press n for the next puzzle."
+
+fn in_empty_folder(scene: fn()) { scenarios.run(main.main, autostart: false, scene) }
+
+data Run { process: HostProcess }
+
+fn Run.new(arguments: Str) -> Run {
+  run = Run { process: start_command(arguments, has_terminal: true) }
+  run.process.resize(72, 20)
+  expect becomes_true(5s, () => run.shows("q quit"))
+  run
+}
+
+fn begin() -> Run { Run("--seed 7 --save g") }
+
+fn come_back() -> Run { Run("--save g") }
+
+fn Run.frame(self) -> tui.Frame {
+  var pane = tui.Pane.new(72, 20, 0)
+  _ = pane.push(@process.terminal_output().bytes)
+  pane.frame(0)
+}
+
+fn Run.shows(self, text: Str) -> Bool { @frame().text().contains(text) }
+
+fn Run.board(self) -> model.Board { read_board(board_area(@frame())) }
+
+fn Run.starting_row(self) -> Text { @board().rows[0].on }
+
+fn Run.target(self) -> Text { (@board().rows.last() else panic("there's no board")).on }
+
+fn Run.press(self, keys: Str) {
+  @process.type_text(keys)
+  wait(1s)
+}
+
+fn Run.quit(self) {
+  @process.type_text("q")
+  expect @process.wait_for_exit(5s) == 0
+}
+
+fn Run.kill(self) {
+  @process.signal(:kill)
+  expect @process.wait_for_exit(5s) is not none
+}
+
+// Returns the one line that the program gives, once it's sure that g is as it was.
+fn refusal(arguments: Str) -> Text {
+  before = read_file_bytes("g")
+  ended = run_command(arguments, has_terminal: true)
+  expect ended.exit_code == 1 and read_file_bytes("g") == before
+  output = ended.stdout + ended.stderr
+  [line] = output.lines() else panic("it gave {output}")
+  line
+}
+
+test "the row, the cursor, a hint and the counts come back" with scenarios {
+  in_empty_folder(() => {
+    first = begin()
+    first.press("h h")
+    first.quit()
+    second = come_back()
+    expect second.starting_row() == "..#..." and second.target() == ".#..#."
+    expect second.board().cursor == "...#.."
+    expect second.shows("Hint: flip cell 4. Your nearest solution is 1 flip away.")
+    second.press("h ")
+    expect second.shows(solved_in_two)
+  })
+}
+
+test "kill -9 loses nothing that was on the screen, in any puzzle" with scenarios {
+  in_empty_folder(() => {
+    first = begin()
+    first.press("h h ph ")
+    first.kill()
+    second = come_back()
+    expect second.shows("Puzzle 12 of 12, 1 solved")
+    expect second.starting_row() == "#.##.....#...#.."
+    expect second.board().locks == "#.#......#...#.."
+    expect second.board().cursor == "...#............"
+    expect second.target() == "#.#.#.#..##..#.."
+    second.press("n")
+    expect second.shows("Puzzle 1 of 12") and second.shows(solved_in_two)
+    expect second.starting_row() == "..##.."
+  })
+}
+
+test "the deals go on as in an unbroken run, and another seed is refused" with scenarios {
+  in_empty_folder(() => {
+    first = begin()
+    first.press("d")
+    expect first.target() == "#..#.#"
+    first.quit()
+    second = come_back()
+    second.press("d")
+    expect second.target() == ".#.##."
+    second.press(ctrl_c)
+    expect second.process.exit_code() == 130
+    third = begin()
+    third.press("d")
+    expect third.target() == "#.##.#"
+    third.quit()
+    expect refusal("--seed 8 --save g")
+      == "starting-row: g holds a game that didn't begin from seed 8"
+  })
+}
+
+test "leaving turns a question down, and a yes is saved" with scenarios {
+  in_empty_folder(() => {
+    first = begin()
+    first.press("h d")
+    expect first.shows("Deal a new puzzle?")
+    first.quit()
+    second = come_back()
+    expect not second.shows("Press y")
+    second.press("y")
+    expect second.starting_row() == "..#..." and second.target() == ".#..#."
+    second.press("r")
+    expect second.shows("Restart this puzzle?")
+    second.press("y")
+    second.quit()
+    third = come_back()
+    expect third.starting_row() == "......" and third.target() == ".#..#."
+    expect third.board().cursor == "#....."
+  })
+}
+
+test "a file is in use until its game ends, and doesn't block another" with scenarios {
+  in_empty_folder(() => {
+    first = begin()
+    expect refusal("--save g") == "starting-row: g is in use by another game"
+    expect refusal("--seed 8 --save g") == "starting-row: g is in use by another game"
+    Run("--save other").quit()
+    first.kill()
+    second = come_back()
+    expect second.shows("Puzzle 1 of 12") and second.target() == ".#..#."
+  })
+}
+
+test "a damaged file is refused, whatever the seed" with scenarios {
+  in_empty_folder(() => {
+    begin().quit()
+    whole = read_file_bytes("g") else panic("it wasn't saved")
+    too_long = whole + List.filled(save_format.max_bytes, u8(0))
+    damaged: List<List<u8>> = [whole[..whole.size / 2], [], "hello".bytes, too_long]
+    for contents in damaged {
+      write_file("g", contents)
+      expect refusal("--save g") == "starting-row: g isn't a saved game, or is damaged"
+      expect refusal("--seed 8 --save g") == "starting-row: g isn't a saved game, or is damaged"
+    }
+  })
+}
+
+test "a missing folder isn't made, and a file that can't be read isn't replaced" with scenarios {
+  in_empty_folder(() => {
+    expect refusal("--save missing/g")
+      == "starting-row: can't use missing/g: no such file or folder"
+    expect not main_host().edit_disk(disk => disk.is_folder("missing"))
+
+    begin().quit()
+    main_host().run_function(() => file_details.chmod("g", 0o200))
+    expect refusal("--save g").starts_with("starting-row: can't use g: ")
+  })
+}

@@ -5,7 +5,7 @@
 // between two saves. `io.save` can't do that, which is why this calls Disk.
 import file_details
 import io
-import system { Disk, FsError, Overwrite }
+import system { Disk, Overwrite }
 
 pub type SaveFile {
   path: Path,
@@ -26,6 +26,9 @@ pub fn SaveFile.open(path: Path, max_bytes: Size) -> SaveFile {
 pub fn SaveFile.save(edit self, contents: [u8]) {
   overwrite: Overwrite = if @reclaim() { :writable } else { :nothing }
   name = @path.name() else fail io.error(@path, :is_folder)
+
+  // The name leaves out a final slash, and "g/" could never open a file that was saved as g.
+  if @path.display().ends_with("/") { fail io.error(@path, :missing) }
   folder = match Disk.open_to_change(:path(@path)) {
     :ok(handle) => handle
     :failed(reason) => fail io.error(@path, reason)

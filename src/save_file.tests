@@ -48,6 +48,12 @@ test "a folder or a pipe isn't opened" {
   expect opened("pipe") fails io.Error { reason: :not_file, .. }
 }
 
+test "a path to a missing folder isn't saved as a file" {
+  var file = opened(each("missing/", "missing/.", "missing/g"))
+  expect file.save("one") fails io.Error { .. }
+  expect io.list_names(".").is_empty()
+}
+
 test "a file that's removed, or put back from a copy, is saved and locked again" {
   var file = saved("g", "one")
   io.remove("g")

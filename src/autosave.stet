@@ -6,26 +6,39 @@ import ./app { App }
 import ./save_file { SaveFile }
 import ./save_format
 
-// Why a game can't start from a file.
+// Why a game can't start from a file, or can't be saved to it.
 pub type Refusal = in_use | damaged | not_from_seed(Int) | unusable(FsError)
 
 // The view runs in a task of its own, and so reaches the file through this port. A port's methods
 // can't wait, so it lends the file out for each save.
-pub shared port Autosave = Saver { lend_file_for, take_back }
+pub shared port Autosave = Saver { update, is_unsaved, lend_file, take_back }
 
-// A throwaway game has no file. `latest` is the game at the latest save, even if that failed.
-pub type Saver { file: SaveFile? = none, latest: List<u8> = [] }
+pub type Saver {
+  // A throwaway game has no file.
+  file: SaveFile? = none,
+  // The game after its latest change, and whether saving that has failed.
+  latest: List<u8> = [],
+  has_failed: Bool = false,
+}
 
 pub fn Saver.throwaway() -> Saver { Saver {} }
 
-// Returns none if there's nothing to save.
-fn Saver.lend_file_for(edit self, contents: [u8]) -> SaveFile? {
-  if contents == @latest { return none }
-  @latest = copy contents
-  @file.take()
+// Returns whether the game has changed.
+fn Saver.update(edit self, take contents: List<u8>) -> Bool {
+  if contents == @latest { return false }
+  @latest = contents
+  true
 }
 
-fn Saver.take_back(edit self, take file: SaveFile) { @file = file }
+fn Saver.is_unsaved(self) -> Bool { @has_failed }
+
+// Returns the file, and what it should hold.
+fn Saver.lend_file(edit self) -> (SaveFile, List<u8>)? { (try @file.take(), @latest) }
+
+fn Saver.take_back(edit self, take file: SaveFile, has_failed: Bool) {
+  @file = file
+  @has_failed = has_failed
+}
 
 // Returns the game that's in the file, or else a new one that's been saved there.
 pub fn open(path: Path, seed: Int?) -> (App, Saver) {
@@ -35,11 +48,16 @@ pub fn open(path: Path, seed: Int?) -> (App, Saver) {
 
   app = if file.contents is some(contents) { carry_on(contents, seed) } else { new_game(seed) }
   latest = save_format.encode(app)
+  var has_failed = false
   if file.contents is none {
-    file.save(latest) catch e { fail refusal_for(e) }
+    file.save(latest) catch e {
+      // If only the last sync failed, the file has been made, so it's too late to refuse it.
+      if file.contents is none { fail refusal_for(e) }
+      has_failed = true
+    }
   }
 
-  (app, Saver { file, latest })
+  (app, Saver { file, latest, has_failed })
 }
 
 pub fn new_game(seed: Int?) -> App { App(seed else Random.below(Int.max_value())) }
@@ -57,12 +75,28 @@ fn refusal_for(failure: io.Error) -> Refusal {
   if failure.reason is :busy | :exists { :in_use } else { :unusable(failure.reason) }
 }
 
-// Saves the game if it has changed since the last call.
-pub fn keep(app: App) {
-  contents = save_format.encode(app)
-  var file = Autosave.lend_file_for(contents) else return
+// Saves the game if it has changed since the last call. Returns false while a change is unsaved.
+pub fn keep(app: App) -> Bool {
+  if Autosave.update(save_format.encode(app)) {
+    save_latest() catch _ {}  // The game goes on, with a warning.
+  }
+
+  not Autosave.is_unsaved()
+}
+
+pub fn retry_failed_save() {
+  if not Autosave.is_unsaved() { return }
+  save_latest() catch e { fail Refusal.unusable(e.reason) }
+}
+
+fn save_latest() {
+  var (file, contents) = Autosave.lend_file() else return
 
   // A signal cancels the view, but the change may still be drawn.
-  tasks.uncanceled(forever, () => file.save(contents)) catch _ {}
-  Autosave.take_back(file)
+  tasks.uncanceled(forever, () => file.save(contents)) catch e {
+    Autosave.take_back(file, has_failed: true)
+    fail e
+  }
+
+  Autosave.take_back(file, has_failed: false)
 }

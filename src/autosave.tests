@@ -2,8 +2,8 @@
 import file_details
 import extra/tui
 import server/scenarios {
-  HostProcess, becomes_true, main_host, read_file_bytes, run_command, start_command, wait,
-  write_file,
+  HostProcess, becomes_true, main_host, read_file_bytes, run_command, set_disk_fault, start_command,
+  wait, write_file,
 }
 import ./main
 import ./model
@@ -173,5 +173,86 @@ test "a missing folder isn't made, and a file that can't be read isn't replaced"
     begin().quit()
     main_host().run_function(() => file_details.chmod("g", 0o200))
     expect refusal("--save g").starts_with("starting-row: can't use g: ")
+  })
+}
+
+fn Run.header(self) -> Text { @frame().text().lines()[0] }
+
+fn Run.warns(self) -> Bool { @header().contains("NOT SAVED") }
+
+fn rename(from: Path, to: Path) { main_host().run_function(() => io.rename(from, to)) }
+
+// Starts a game in a/g, moves that folder to b, and asks for a hint, which can't be saved.
+fn begin_unsaved() -> Run {
+  main_host().run_function(() => io.make_folders("a"))
+  run = Run("--seed 7 --save a/g")
+  rename("a", "b")
+  expect not run.warns()
+  run.press("h")
+  expect run.warns()
+  run
+}
+
+test "a failed save shows a warning until a later one works, and q reports it" with scenarios {
+  in_empty_folder(() => {
+    first = begin_unsaved()
+    expect first.header().starts_with("Find the Starting Row  NOT SAVED  ")
+    red = first.frame().runs()[0].filter(run => run.style.color is :red)
+    expect red.map(run => run.text.trim()) == ["NOT SAVED"]
+    expect first.shows("Hint: flip cell 3. Your nearest solution is 2 flips away.")
+    rename("b", "a")
+    first.press(" ")
+    expect not first.warns()
+    first.quit()
+
+    second = Run("--save a/g")
+    expect second.starting_row() == "..#..."
+    rename("a", "b")
+    second.press("{right}q")
+    expect second.process.exit_code() == 1
+    expect second.frame().text().trim() == "starting-row: can't use a/g: no such file or folder"
+  })
+}
+
+test "q tries a failed save once more" with scenarios {
+  in_empty_folder(() => {
+    first = begin_unsaved()
+    rename("b", "a")
+    expect refusal("--save a/g") == "starting-row: a/g is in use by another game"
+    first.quit()
+    expect Run("--save a/g").shows("Hint: flip cell 3.")
+  })
+}
+
+test "Ctrl-C gives no message about a failed save" with scenarios {
+  in_empty_folder(() => {
+    run = begin_unsaved()
+    run.press(ctrl_c)
+    expect run.process.exit_code() == 130 and run.frame().text().is_blank()
+  })
+}
+
+test "a full or failing disk keeps the last game that was saved" with scenarios {
+  in_empty_folder(() => {
+    first = begin()
+    first.press("h ")
+    set_disk_fault(each(:full, :error))
+    first.press("h ")
+    expect first.warns() and first.shows(solved_in_two)
+    first.kill()
+    set_disk_fault(:ok)
+    expect come_back().starting_row() == "..#..."
+  })
+}
+
+test "a new game is refused only if it leaves no file" with scenarios {
+  in_empty_folder(() => {
+    set_disk_fault(each(:full, :error))
+    expect refusal("--save g").starts_with("starting-row: can't use g: ")
+    set_disk_fault(:error_after(1))
+    run = begin()
+    expect run.warns()
+    set_disk_fault(:ok)
+    run.quit()
   })
 }

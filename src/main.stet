@@ -34,8 +34,8 @@ fn run_on_screen(edit app: App) -> ui.Ending {
   ending
 }
 
-fn play(take app: App, take saver: Saver) -> u8 {
-  ending = with Autosave = take saver { run_on_screen(edit app) } catch e {
+fn play(take app: App) -> u8 {
+  ending = run_on_screen(edit app) catch e {
     return io.report(1, "starting-row: can't use the terminal: {e}")
   }
 
@@ -43,6 +43,19 @@ fn play(take app: App, take saver: Saver) -> u8 {
     :quit => 0
     :interrupted => 130  // as a shell reports Ctrl-C
   }
+}
+
+fn play_saved(path: Path, seed: Int?) -> u8 {
+  (app, saver) = autosave.open(path, seed)
+  with Autosave = take saver {
+    exit_code = play(app)
+    if exit_code == 0 { autosave.retry_failed_save() }
+    exit_code
+  }
+}
+
+fn play_throwaway(seed: Int?) -> u8 {
+  with Autosave = Saver.throwaway() { play(autosave.new_game(seed)) }
 }
 
 fn report(path: Path, refusal: Refusal) -> u8 {
@@ -62,9 +75,8 @@ fn main() -> u8 {
   has_terminal = Terminal.is_terminal(:input) and Terminal.is_terminal(:output)
   if has_terminal and options.save is some(file) {
     path = file.path()
-    (app, saver) = autosave.open(path, options.seed) catch e { return report(path, e) }
-    return play(app, saver)
+    return play_saved(path, options.seed) catch e { report(path, e) }
   }
 
-  play(autosave.new_game(options.seed), Saver.throwaway())
+  play_throwaway(options.seed)
 }

@@ -16,8 +16,9 @@ const fan_step = 45ms
 // `ui.key_help` would need two lines for these.
 const key_help = "←→ move  space flip  h hint  r restart  n next  p back  d deal  q quit"
 
-// Calls `save` once the keys have been handled, and before anything is drawn.
-pub fn show(edit app: App, save: fn(App)) {
+// Calls `save` once the keys have been handled, and before anything is drawn. That returns false
+// while a change is unsaved.
+pub fn show(edit app: App, save: fn(App) -> Bool) {
   ui.with_size((columns, rows) => {
     // This comes first, since a question takes the keys that are left.
     if is_letter_pressed('q') { ui.quit() }
@@ -27,8 +28,8 @@ pub fn show(edit app: App, save: fn(App)) {
     } else {
       if app.question is none { handle_keys(edit app) } else { handle_answer(edit app) }
       if app.game().is_fanning() and ui.every("fan", fan_step) { app.spread_fan() }
-      save(app)
-      header(app)
+      is_saved = save(app)
+      header(app, is_saved)
       board_and_chart(app.game())
       status_line(app)
       ui.label(key_help, style: Style { dim: true })
@@ -62,9 +63,10 @@ fn is_letter_pressed(letter: Char) -> Bool {
   ui.is_pressed(:char(letter)) or ui.is_pressed(:char(letter.upper_ascii()))
 }
 
-fn header(app: App) {
+fn header(app: App, is_saved: Bool) {
   ui.row(() => {
     ui.label("Find the Starting Row", style: Style { bold: true })
+    if not is_saved { ui.label("  NOT SAVED", style: Style { color: :red }) }
     ui.spacer()
     ui.label("Puzzle {app.level} of {last_level}, {app.solved_count()} solved")
   })

@@ -19,9 +19,7 @@ fn Player.new(seed: Int = 1) -> Player {
 }
 
 fn Player.look(edit self) -> tui.Frame {
-  @session.render((edit provider) => with ui.View = edit provider {
-    show(edit @app, _ => {})
-  })
+  @session.render((edit provider) => with ui.View = edit provider { show(edit @app, _ => true) })
 }
 
 fn Player.board(edit self) -> model.Board { read_board(board_area(@look())) }

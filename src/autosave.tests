@@ -180,11 +180,13 @@ fn Run.header(self) -> Text { @frame().text().lines()[0] }
 
 fn Run.warns(self) -> Bool { @header().contains("NOT SAVED") }
 
+fn make_folder(path: Path) { main_host().run_function(() => io.make_folders(path)) }
+
 fn rename(from: Path, to: Path) { main_host().run_function(() => io.rename(from, to)) }
 
 // Starts a game in a/g, moves that folder to b, and asks for a hint, which can't be saved.
 fn begin_unsaved() -> Run {
-  main_host().run_function(() => io.make_folders("a"))
+  make_folder("a")
   run = Run("--seed 7 --save a/g")
   rename("a", "b")
   expect not run.warns()
@@ -254,5 +256,51 @@ test "a new game is refused only if it leaves no file" with scenarios {
     expect run.warns()
     set_disk_fault(:ok)
     run.quit()
+  })
+}
+
+fn names_at_home() -> List<Text> { main_host().run_function(() => io.list_names("home")) }
+
+test "with no options the game is kept in HOME, and a seed alone is a throwaway" with scenarios {
+  in_empty_folder(() => {
+    make_folder("home")
+    throwaway = Run("HOME=home --seed 7")
+    throwaway.press("h ")
+    throwaway.quit()
+    expect names_at_home().is_empty()
+
+    first = Run("HOME=home")
+    first.press("nn")
+    target = first.target()
+    first.quit()
+    expect names_at_home() == [".starting-row"]
+    second = Run("HOME=home")
+    expect second.shows("Puzzle 3 of 12") and second.target() == target
+    second.quit()
+
+    before = read_file_bytes("home/.starting-row")
+    another = Run("HOME=home --seed 7")
+    expect another.shows("Puzzle 1 of 12") and not another.warns()
+    expect another.starting_row() == "......" and another.target() == ".#..#."
+    another.quit()
+    expect read_file_bytes("home/.starting-row") == before
+  })
+}
+
+test "HOME is needed only with no options" with scenarios {
+  in_empty_folder(() => {
+    home = each("", "HOME= ")
+    expect refusal(home) == "starting-row: HOME isn't set, so give --save FILE"
+    Run("{home}--seed 7").quit()
+    Run("{home}--save g").quit()
+  })
+}
+
+test "the help says where the game is kept" with scenarios {
+  in_empty_folder(() => {
+    help = run_command("--help").stdout
+    for words in [".starting-row", "HOME", "--save FILE", "start over", "throwaway", "refused"] {
+      expect help.contains(words)
+    }
   })
 }

@@ -2,6 +2,7 @@
 import cli
 import io
 import screen_io { ScreenIo }
+import settings
 import system { unquoted_line }
 import terminal
 import extra/term_ui as ui
@@ -10,9 +11,17 @@ import ./autosave { Autosave, Refusal, Saver }
 import ./view
 
 // A puzzle: flip cells in the starting row until a cellular rule turns it into the target.
+//
+// The game saves itself, and carries on where you left it. With no options,
+// it's kept in .starting-row in your home folder, HOME. If the file doesn't
+// exist, a new game begins and is saved at once. Remove it to start over.
+//
+// --seed alone is a throwaway game, which reads and writes no file. With --save
+// too, a new game is dealt from that seed. An existing game carries on if it
+// began from that seed, and is otherwise refused.
 data Options {
   seed: Int?,       // deal the same puzzles each time
-  save: cli.File?,  // keep the game in FILE
+  save: cli.File?,  // keep the game in FILE instead
 }
 
 Options is cli.Cli { save as "--save FILE" }
@@ -68,15 +77,20 @@ fn report(path: Path, refusal: Refusal) -> u8 {
   })
 }
 
+// Returns none if it needs HOME, and that's unset or empty.
+fn save_path(options: Options) -> Path? {
+  options.save?.path() else settings.path("HOME/.starting-row")
+}
+
 fn main() -> u8 {
   options = cli.read<Options>("starting-row") catch e { return cli.report(e) }
 
   // With no terminal, `play` only reports that, so no file should be touched first.
   has_terminal = Terminal.is_terminal(:input) and Terminal.is_terminal(:output)
-  if has_terminal and options.save is some(file) {
-    path = file.path()
-    return play_saved(path, options.seed) catch e { report(path, e) }
-  }
+  is_throwaway = options.seed is not none and options.save is none
+  if is_throwaway or not has_terminal { return play_throwaway(options.seed) }
 
-  play_throwaway(options.seed)
+  path =
+    save_path(options) else return io.report(1, "starting-row: HOME isn't set, so give --save FILE")
+  play_saved(path, options.seed) catch e { report(path, e) }
 }

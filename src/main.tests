@@ -1,9 +1,10 @@
 // These tests run the real main on a fake terminal. Time is simulated, so waiting takes no time.
 import sockets { FakeSignals }
-import system { FakeEnv, FakeLog, FakeStdin, FakeStdout }
+import system { FakeDisk, FakeEnv, FakeLog, FakeStdin, FakeStdout }
 import unix { FakeTerminal }
 
-with Env = FakeEnv.new(),
+with Env = FakeEnv { vars: Map.of_pairs([("HOME", "/here")]) },
+  Fs, Disk, FileInfo, FileControl = FakeDisk.new(),
   Log = FakeLog.new(),
   Signals = FakeSignals.new(),
   Stdin = FakeStdin { input: [], stays_open: true },
@@ -39,9 +40,12 @@ test "the terminal is put back after SIGTERM" {
   expect Terminal.mode is :normal and Signals.exit_signal == :term
 }
 
-test "it says so if there's no terminal" {
+test "it says so if there's no terminal, and saves no game" {
   Terminal.attached = false
+  if each(false, true) { Env.arguments = ["--save", "g"] }
+  if each(false, true) { Env.vars.clear() }
   expect main() == 1 and Log.lines.any(line => line.contains("can't use the terminal"))
+  expect Fs.files.is_empty()
 }
 
 // Returns all that's drawn while the player looks at the largest puzzle.

@@ -11,6 +11,7 @@ import ./screen { board_area, read_board }
 
 const right = "\x1b[C"
 const ctrl_c = "\x03"
+const leave_full_screen = "\x1b[?1049l"
 const solved_in_two = "Solved in 2 flips with 2 hints. Press n for the next puzzle."
 
 fn in_empty_folder(scene: fn()) { scenarios.run(main.main, autostart: false, scene) }
@@ -28,10 +29,17 @@ fn begin() -> Run { Run("--seed 7 --save g") }
 
 fn come_back() -> Run { Run("--save g") }
 
+// Returns the last screen that the game showed, even if it has ended.
 fn Run.frame(self) -> tui.Frame {
   var pane = tui.Pane.new(72, 20, 0)
-  _ = pane.push(@process.terminal_output().bytes)
+  _ = pane.push(@process.terminal_output().cut_text(leave_full_screen).0.bytes)
   pane.frame(0)
+}
+
+// Returns what was printed after the terminal was put back, or none if it wasn't put back.
+fn Run.last_words(self) -> Text? {
+  output = @process.terminal_output()
+  (try output.cut_text(leave_full_screen).1).trim()
 }
 
 fn Run.shows(self, text: Str) -> Bool { @frame().text().contains(text) }
@@ -212,7 +220,7 @@ test "a failed save shows a warning until a later one works, and q reports it" w
     rename("a", "b")
     second.press("{right}q")
     expect second.process.exit_code() == 1
-    expect second.frame().text().trim() == "starting-row: can't use a/g: no such file or folder"
+    expect second.last_words() == "starting-row: can't use a/g: no such file or folder"
   })
 }
 
@@ -230,7 +238,7 @@ test "Ctrl-C gives no message about a failed save" with scenarios {
   in_empty_folder(() => {
     run = begin_unsaved()
     run.press(ctrl_c)
-    expect run.process.exit_code() == 130 and run.frame().text().is_blank()
+    expect run.process.exit_code() == 130 and run.last_words() == ""
   })
 }
 
@@ -302,5 +310,64 @@ test "the help says where the game is kept" with scenarios {
     for words in [".starting-row", "HOME", "--save FILE", "start over", "throwaway", "refused"] {
       expect help.contains(words)
     }
+  })
+}
+
+test "a signal or a closed terminal loses nothing, and frees the file" with scenarios {
+  in_empty_folder(() => {
+    first = begin()
+    first.press("h h")
+    seen = first.frame().runs()
+    if each(false, true) {
+      first.process.close_input()
+    } else {
+      first.process.signal(each(:hup, :term, :int, :quit, :kill))
+    }
+
+    expect first.process.wait_for_exit(10s) is not none
+    expect come_back().frame().runs() == seen
+  })
+}
+
+test "a change isn't shown until it's saved" with scenarios {
+  in_empty_folder(() => {
+    run = begin()
+    set_disk_fault(:slow(2s))
+    run.process.type_text("n")
+    expect becomes_true(10s, () => run.shows("Puzzle 2 of 12"))
+    run.kill()
+    set_disk_fault(:ok)
+    expect come_back().shows("Puzzle 2 of 12")
+  })
+}
+
+test "whatever stops a save, the game is from just before it or just after" with scenarios {
+  in_empty_folder(() => {
+    first = begin()
+    first.press("h")
+    before = first.board()
+    simulate(() => first.press(" "))
+    was_shown_as_saved = first.board() != before and not first.warns()
+    first.kill()
+
+    second = come_back()
+    if was_shown_as_saved or second.board() != before { expect second.starting_row() == "..#..." }
+    second.press("h h ")
+    expect second.shows(solved_in_two) and not second.warns()
+  })
+}
+
+test "of two copies that start together, one plays and the other is refused" with scenarios {
+  in_empty_folder(() => {
+    if each(false, true) { begin().quit() }
+    copies = simulate(only: [:slow], () => {
+      started = tasks.map_index(2, _ => start_command("--seed 7 --save g", has_terminal: true))
+      wait(1m)
+      started
+    })
+
+    [refused] = copies.filter(process => process.exit_code() is not none) else panic("not just one")
+    expect refused.exit_code() == 1
+    expect refused.terminal_output().trim() == "starting-row: g is in use by another game"
   })
 }

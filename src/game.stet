@@ -110,6 +110,22 @@ fn could_flips_lead_to(puzzle: Puzzle, previous_row: Row, row: Row, flips: Int) 
     and distance(puzzle.opening, row) % 2 == flips % 2
 }
 
+// One more flip takes the row one step toward the opening or away from it, so the count keeps up.
+proof fn flips_lead_on(puzzle: Puzzle, previous_row: Row, row: Row, flips: Int, column: Column) {
+  require could_flips_lead_to(puzzle, previous_row, row, flips) and flips < Int.max_value()
+  require puzzle.allows(row) and not puzzle.is_reached_by(row)
+  claim could_flips_lead_to(puzzle, row, flipped(row, column), flips + 1)
+
+  spec away = distance(puzzle.opening, row)
+  spec next = distance(puzzle.opening, flipped(row, column))
+  prove distance(row, flipped(row, column)) == 1
+  prove next == away + 1 or next == away - 1
+  prove away <= distance(puzzle.opening, previous_row) + distance(previous_row, row)
+  prove away <= flips
+  prove away % 2 == flips % 2
+  prove next % 2 == (flips + 1) % 2
+}
+
 // The board draws these cells in red.
 pub fn Game.misses(self) -> Row {
   claim every column: Column {
@@ -148,6 +164,7 @@ pub fn Game.flip(edit self) {
   @fan_depth = 0
   @hint = none
   @flips_made += 1
+  proof flips_lead_on(@puzzle, old @previous_row, old @row, old @flips_made, @cursor)
 }
 
 // Moves the cursor to the hinted cell. Asking again before a flip doesn't count as another hint.

@@ -28,7 +28,20 @@ pub fn Puzzle.restore(automaton: Automaton, target: Row, locked: Row, opening: R
     if puzzle.has_parts(automaton, target, locked, opening) { result == puzzle }
   }
 
+  // The loop tries every row that such a puzzle allows.
+  prove every puzzle: Puzzle, row: Row {
+    if puzzle.has_parts(automaton, target, locked, opening) and puzzle.allows(row) {
+      row <= all_on(automaton.width) and (row & locked) == opening
+    }
+  }
+
   for number in 0..Int(all_on(automaton.width)) + 1 {
+    invariant every earlier: Row {
+      if earlier < number {
+        (earlier & locked) != opening or automaton.outcome(earlier) != target
+      }
+    }
+
     row = u16(number)
     if (row & locked) == opening and automaton.outcome(row) == target {
       return Puzzle(automaton, row, locked)

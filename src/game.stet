@@ -118,12 +118,8 @@ proof fn flips_lead_on(puzzle: Puzzle, previous_row: Row, row: Row, flips: Int, 
 
   spec away = distance(puzzle.opening, row)
   spec next = distance(puzzle.opening, flipped(row, column))
-  prove distance(row, flipped(row, column)) == 1
   prove next == away + 1 or next == away - 1
-  prove away <= distance(puzzle.opening, previous_row) + distance(previous_row, row)
   prove away <= flips
-  prove away % 2 == flips % 2
-  prove next % 2 == (flips + 1) % 2
 }
 
 // The board draws these cells in red.

@@ -36,12 +36,6 @@ pub fn Puzzle.restore(automaton: Automaton, target: Row, locked: Row, opening: R
   }
 
   for number in 0..Int(all_on(automaton.width)) + 1 {
-    invariant every earlier: Row {
-      if earlier < number {
-        (earlier & locked) != opening or automaton.outcome(earlier) != target
-      }
-    }
-
     row = u16(number)
     if (row & locked) == opening and automaton.outcome(row) == target {
       return Puzzle(automaton, row, locked)

@@ -12,6 +12,8 @@ pub fn encode(app: App) -> List<u8> { with_checksum(bytes.encode(app.saved())) }
 
 // Returns none if this isn't a saved game, or is damaged.
 pub fn decode(contents: [u8]) -> App? {
+  claim never panics
+
   if contents.size < checksum_bytes { return none }
   body = contents[..contents.size - checksum_bytes]
   if contents.le32(body.size) != crc.crc32(0, body) { return none }

@@ -43,6 +43,7 @@
 - Only q tries a failed save once more. Ctrl-C and signals end the program with no message.
 - The file has a checksum, so an edit makes it damaged even if the rules would allow the result. So does a count of more than 2^62 flips, which no play can reach.
 - A game whose file can be read but not written carries on, and shows "NOT SAVED" at its first change.
+- A kill in the middle of saving can leave a hidden draft beside the file. The next save removes it.
 - If the file is removed during play, the next change writes it again.
 - If FILE is a symbolic link, the game is kept in the file that it leads to, which is in use under either name. A folder, a pipe or a device can't be used.
 - Having no terminal is reported before anything about HOME or the file.

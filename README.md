@@ -5,8 +5,9 @@ later, produces the target at the bottom. The twelve puzzles grow from 6 cells a
 to 16 cells, 7 generations and 4 locked cells.
 
     stet build
-    tmp/main             # needs a terminal of at least 72 by 20
-    tmp/main --seed 7    # deals the same puzzles each time
+    tmp/main             # carries on your game, in a terminal of at least 72 by 20
+    tmp/main --save g    # keeps the game in the file g instead
+    tmp/main --seed 7    # a throwaway game, with the same puzzles each time
 
 | Key | What it does |
 |-|-|
@@ -20,6 +21,16 @@ to 16 cells, 7 generations and 4 locked cells.
 | q | Quit |
 
 A capital does the same as its small letter.
+
+## Your saved game
+The game saves itself at each change, and carries on where you left it, however it ended. All twelve puzzles come back, and so do the deals still to come. Leaving turns a question down.
+
+- With no options, it's kept in `.starting-row` in your home folder, HOME. `--save FILE` keeps it in FILE instead, which you need if HOME is unset or empty.
+- If that file doesn't exist, a new game begins and is saved at once. Remove the file to start over.
+- `--seed N` alone is a throwaway game. It reads and writes no file.
+- With `--seed N` and `--save FILE`, a new game is dealt from that seed. An existing game carries on if it began from that seed, and is otherwise refused.
+- A file is also refused if another copy is using it, if it's damaged or can't be read, or if a new game can't be written there. One line says why, the exit code is 1, and the file is left as it was.
+- If a save fails, the game goes on with a red "NOT SAVED" in the header, until a later change is saved. Pressing q then tries once more, and if that fails, says why and exits with 1.
 
 ## Reading the screen
 - Each cell follows from the three above it. The chart shows all eight cases, and highlights the one at the cursor.
@@ -40,13 +51,17 @@ A capital does the same as its small letter.
 - Asking a question, or turning it down, changes no puzzle and nothing that will be dealt later.
 - Moving takes the cursor one cell, stops at the ends, and changes nothing else in your game. A hint changes no cell.
 - Nothing that you do changes a puzzle that isn't on the screen. Going to the next or the previous puzzle changes none of them.
+- Restoring what was saved gives the same game: the puzzle on the screen, the deals to come, and each puzzle's target, locks, row, cursor, counts, hint and latest flip. Only a question is gone, and each highlight is fully spread. No game that you can reach is refused, up to 2^62 flips in a puzzle.
+- Whatever bytes a file holds, making a game of them never panics. They're either refused, or give twelve solvable puzzles of the right levels, with their locked cells as they opened and no hint but the right one.
+- With `--seed N`, a saved game carries on only if the seed that's saved in it is N.
 
 ## Where the proofs stop
 - They cover each action, such as a flip or a yes, but not which key calls it, or anything that's drawn.
 - That you can't change puzzles while a question shows is checked on every call.
 - The dealer checks each puzzle as it deals it, and draws again if it's too easy or repeats the target. That it soon finds one is only tested.
 - They take each level's numbers from the table in src/levels.stet. Tests check that the levels grow, and the sizes of the first and the last.
-- Only the search for a hint is proved to always finish without a panic. The rest is proved of calls that finish, and checks its indexes and sums at run time.
+- The proof of saving and restoring stops at the values. Turning them into bytes and back, and all that's done with the file, is only tested.
+- Only the search for a hint is proved to always finish without a panic, and making a game of a file's bytes never to panic. The rest is proved of calls that finish, and checks its indexes and sums at run time.
 
 ## What's only tested
 - The keys and the screen. Generated keys are played beside a plain version of the game, on every level and at many sizes. After each, the board, the status line, the count of solved puzzles and the chart's highlight are read back from the screen and compared.
@@ -56,4 +71,9 @@ A capital does the same as its small letter.
 - That a puzzle looks just as you left it, whatever you did in another.
 - The chart, for all 256 rules, and the fan's spread.
 - That targets and locks vary, that `--seed` repeats a deal, and that the terminal is put back.
-- A script solves the largest puzzle in the built program, and answers both questions.
+- That stopping and starting again changes nothing on the screen. Generated keys and stops are played beside an unbroken run.
+- That a change is saved before it's shown, and that a kill, a power cut or a failing disk during a save leaves the game from just before it or just after. These run on a simulated machine.
+- That two copies never play from one file, even if they start together, and that a refused file is unchanged.
+- That a file that's cut short, added to or changed in any one bit is refused as damaged.
+- Which file is used, each refusal's message, and "NOT SAVED".
+- A script solves the largest puzzle in the built program, and answers both questions. It also suspends, kills and resumes a game, and moves its folder away.

@@ -1,7 +1,7 @@
 # Notes
 
 ## Open questions
-- What should a running game do if some other file takes its file's place, as when I remove the file and start a second copy? For now it never overwrites that file, even once the second copy has ended. It shows "NOT SAVED" until the name is free, or holds what it last saved.
+- Should `--target` accept a target that's easier than its level? The ticket names the level's rule, generations and locks, but not its fewest flips, which are part of rule 7. For now the rule stands, so `--target 1:101010` is a usage error, since one flip would solve it. No target that the game deals is refused.
 
 ## Rules that must always hold
 1. Every puzzle can be solved without changing a locked cell.
@@ -20,6 +20,8 @@
 14. Stopping and starting again, at any point and in any way, makes no difference to a saved game: I get the puzzles, hints, counts and deals of one unbroken run.
 15. No file, whatever it holds, crashes the program or gives me a game that breaks one of these rules.
 16. A refused file is never changed, and two copies never play from one file at once.
+17. A game begun with `--target` never reads or changes a saved game.
+18. Without `--target`, each seed deals what it always has, and a game that an earlier version saved carries on.
 
 ## Other rules
 - Any puzzle can be played at any time, and each keeps its progress. After the last comes the first.
@@ -45,5 +47,10 @@
 - A game whose file can be read but not written carries on, and shows "NOT SAVED" at its first change.
 - A kill in the middle of saving can leave a hidden draft beside the file. The next save removes it.
 - If the file is removed during play, the next change writes it again.
+- A running game never overwrites another file that has taken its save's place. It shows "NOT SAVED" until the name is free, or holds what it last saved.
 - If FILE is a symbolic link, the game is kept in the file that it leads to, which is in use under either name. A folder, a pipe or a device can't be used.
 - Having no terminal is reported before anything about HOME or the file.
+- `--target` is a usage error if no starting row reaches ROW (rule 1), or if every choice of locks leaves it already solved or nearer to a solution than its level allows (rule 7). Whether it's refused doesn't depend on the seed.
+- A named target's locks needn't be those that it had when I met it, even with the same seed.
+- Naming a target has no effect on what a seed deals later, except that d never repeats the target that it replaces.
+- N in `--target` is decimal digits, with no sign or spaces. If `--target` is given twice, the last one counts.

@@ -28,3 +28,13 @@ test "a puzzle that has lost a lock isn't restored" {
   expect Game.restore(difficulty_of(12).automaton, saved.games[11]) is not none
   expect App.restore(saved) is none
 }
+
+test "a seed deals the puzzles that it always has" {
+  puzzles = App(8).games.map(game => game.puzzle)
+  expect puzzles.map(puzzle => puzzle.target)
+    == [25, 103, 247, 185, 64, 458, 2126, 3418, 8985, 23534, 16320, 39573]
+  expect puzzles.map(puzzle => puzzle.locked)
+    == [0, 0, 0, 0, 4, 64, 516, 4128, 100, 1104, 4481, 17432]
+  expect puzzles.map(puzzle => puzzle.opening)
+    == [0, 0, 0, 0, 0, 64, 512, 4128, 68, 16, 4352, 16384]
+}

@@ -1,3 +1,4 @@
+import codec
 import ./game { SavedGame, max_saved_flips }
 import ./levels { last_level }
 
@@ -80,4 +81,19 @@ test "a generator that would give only zeros, and so never deal, is refused" {
   (before, some(after)) = body.cut_bytes(state) else panic("the generator isn't there")
   zeros = bytes.encode((0, 0, 0, 0))
   expect decode(with_checksum(concat([before, zeros, after]))) is none
+}
+
+// The version before --target wrote this, after seed 7 and the keys that `played` stands for.
+const earlier_save = """
+  84a20d447ca2e5e9ec641f6f54861ba1dc277f1f4af9e592574623581fcc18b94cb517f1331f07ec80f5b722c6
+  3f0cac09232f7559b164db6ec47f858e499628ba39d1000c020400000212030000000000000018770000000000
+  00000018c100000000000000001918010000000000000100195801001010001000100019560200182018200018
+  20001920040019e20e0002020002000a00194208001010001000191006001965160000000000001911020019ff
+  2900190420190420001904200019053000191f0e00190522190d220119052201190522021955260507f50c9e5a
+  """
+
+test "a game that an earlier version saved carries on, with the same deals to come" {
+  contents = codec.from_hex(earlier_save.replace("\n", "")) else panic("it isn't hex")
+  decoded = decode(contents) else panic("it was refused")
+  expect encode(decoded) == encode(played(7))
 }

@@ -3,7 +3,7 @@ import random { Rng }
 import ./automaton { Automaton, Generations, Rule }
 import ./hints { nearest_solution }
 import ./puzzle { Puzzle }
-import ./rows { Row, Width, all_on, distance, flipped, is_on }
+import ./rows { Row, Width, all_on, distance, flipped, is_on, rows_where }
 
 pub const last_level = 12
 pub type Level = Int where 1 <= it <= last_level
@@ -81,6 +81,31 @@ pub fn deal_another(level: Level, current: Puzzle, edit rng: Rng) -> Puzzle {
     puzzle = deal(level, edit rng)
     if puzzle.target != current.target { return puzzle }
   }
+}
+
+// Why no puzzle of a level has some target.
+pub type Misfit = unreachable | too_easy
+
+// Chooses locks that make `target` a puzzle of this level. Some targets are hard enough under only
+// a few choices, so it tries them all, in a random order.
+pub fn deal_with_target(level: Level, target: Row, edit rng: Rng) -> Puzzle {
+  Difficulty { automaton, locks, min_flips } = difficulty_of(level)
+  var solutions = rows_where(automaton.width, row => automaton.outcome(row) == target)
+  if solutions.is_empty() { fail Misfit.unreachable }
+
+  var lock_choices = rows_where(automaton.width, locked => locked.count_ones() == locks)
+  rng.shuffle(edit solutions)
+  rng.shuffle(edit lock_choices)
+  for locked in lock_choices {
+    for solution in solutions {
+      opening = solution & locked
+      is_hard_enough =
+        solutions.all(other => (other & locked) != opening or distance(opening, other) >= min_flips)
+      if is_hard_enough { return Puzzle(automaton, solution, locked) }
+    }
+  }
+
+  fail Misfit.too_easy
 }
 
 fn random_puzzle(difficulty: Difficulty, edit rng: Rng) -> Puzzle {

@@ -56,6 +56,25 @@ pub fn fewest_flips(rule: u8, generations: Int, start: Str, locked: Str, target:
   counts.min()
 }
 
+// Returns the most flips that `target` can be made to take, by locking `locks` cells on or off.
+// It's none if no row reaches the target.
+pub fn most_flips(rule: u8, generations: Int, locks: Int, target: Str) -> Int? {
+  rows = List.filled_by(2.pow(target.size), number => picture(number, target.size))
+  solutions = rows.filter(row => run(rule, generations, row) == target)
+
+  // The fewest flips, for each choice of cells to lock and of which of those are on.
+  var fewest = Map<(Text, Text), Int>()
+  for locked in rows.filter(row => row.count("#") == locks) {
+    for solution in solutions {
+      to_flip = only_in(solution, locked)
+      edit flips = fewest.get_or_insert((locked, only_in(solution, to_flip)), target.size)
+      flips = min(flips, to_flip.count("#"))
+    }
+  }
+
+  fewest.values().max()
+}
+
 pub fn cells_where(width: Int, holds: fn(Int) -> Bool) -> Text {
   List.filled_by(width, column => if holds(column) { "#" } else { "." }).join("")
 }

@@ -24,6 +24,11 @@ pub fn all_on(width: Width) -> Row {
   u16.max_value() >> (max_width - width)
 }
 
+// Returns each row of this width for which `holds` is true.
+pub fn rows_where(width: Width, holds: fn(Row) -> Bool) -> List<Row> {
+  List.filled_by(Int(all_on(width)) + 1, number => u16(number)).filter(holds)
+}
+
 // Returns how many flips it takes to turn one row into the other.
 pub fn distance(from: Row, to: Row) -> Int { (from ^ to).count_ones() }
 

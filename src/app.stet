@@ -3,7 +3,10 @@
 import bytes { Bytes }
 import random { Rng }
 import ./game { Game, SavedGame, max_saved_flips }
-import ./levels { Level, deal, deal_another, difficulty_of, fits_level, is_of_level, last_level }
+import ./levels {
+  Level, deal, deal_another, deal_with_target, difficulty_of, fits_level, is_of_level, last_level,
+}
+import ./rows { Row }
 
 // The two ways to give up an attempt at a puzzle.
 pub type Reset = restart | deal
@@ -45,6 +48,17 @@ pub fn App.new(seed: Int) -> App {
   var rng = random.new(seed)
   games = List.filled_by(last_level, at => Game(deal(at + 1, edit rng)))
   App { seed, games, rng }
+}
+
+// Opens on `level`, with `target` in place of the puzzle that the seed deals there.
+pub fn App.with_target(seed: Int, level: Level, target: Row) -> App {
+  var app = App(seed)
+
+  // The locks have a generator of their own, so that the deals to come are still the seed's.
+  var rng = random.new(seed)
+  app.games[level - 1] = Game(deal_with_target(level, target, edit rng))
+  app.level = level
+  app
 }
 
 // What's kept between runs. A question isn't, since leaving turns it down.

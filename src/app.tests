@@ -38,3 +38,20 @@ test "a seed deals the puzzles that it always has" {
   expect puzzles.map(puzzle => puzzle.opening)
     == [0, 0, 0, 0, 0, 64, 512, 4128, 68, 16, 4352, 16384]
 }
+
+test "naming a target changes no other puzzle, and no deal to come" (seed: Int, level: Level) {
+  target = App(1).games[level - 1].puzzle.target
+  var named = App.with_target(seed, level, target), plain = App(seed)
+  expect named.level == level and named.game() == Game(named.game().puzzle)
+  expect named.game().puzzle.target == target
+
+  plain.level = level
+  for _ in 1..last_level {
+    named.next_puzzle()
+    plain.next_puzzle()
+    expect named.game() == plain.game()
+    named.request(:deal)
+    plain.request(:deal)
+    expect named.game() == plain.game()
+  }
+}

@@ -1,69 +1,18 @@
 // These tests run copies of the real main on a simulated machine, each on a terminal of its own.
 import file_details
-import extra/tui
 import server/scenarios {
-  HostProcess, becomes_true, main_host, read_file_bytes, run_command, set_disk_fault, start_command,
-  wait, write_file,
+  becomes_true, main_host, read_file_bytes, run_command, set_disk_fault, start_command, wait,
+  write_file,
 }
-import ./main
-import ./model
-import ./screen { board_area, read_board }
+import ./running { Run, in_empty_folder, make_folder, names_at_home }
 
 const right = "\x1b[C"
 const ctrl_c = "\x03"
-const leave_full_screen = "\x1b[?1049l"
 const solved_in_two = "Solved in 2 flips with 2 hints. Press n for the next puzzle."
-
-fn in_empty_folder(scene: fn()) { scenarios.run(main.main, autostart: false, scene) }
-
-data Run { process: HostProcess }
-
-fn Run.new(arguments: Str) -> Run {
-  run = Run { process: start_command(arguments, has_terminal: true) }
-  run.process.resize(72, 20)
-  expect becomes_true(5s, () => run.shows("q quit"))
-  run
-}
 
 fn begin() -> Run { Run("--seed 7 --save g") }
 
 fn come_back() -> Run { Run("--save g") }
-
-// Returns the last screen that the game showed, even if it has ended.
-fn Run.frame(self) -> tui.Frame {
-  var pane = tui.Pane.new(72, 20, 0)
-  _ = pane.push(@process.terminal_output().cut_text(leave_full_screen).0.bytes)
-  pane.frame(0)
-}
-
-// Returns what was printed after the terminal was put back, or none if it wasn't put back.
-fn Run.last_words(self) -> Text? {
-  output = @process.terminal_output()
-  (try output.cut_text(leave_full_screen).1).trim()
-}
-
-fn Run.shows(self, text: Str) -> Bool { @frame().text().contains(text) }
-
-fn Run.board(self) -> model.Board { read_board(board_area(@frame())) }
-
-fn Run.starting_row(self) -> Text { @board().rows[0].on }
-
-fn Run.target(self) -> Text { (@board().rows.last() else panic("there's no board")).on }
-
-fn Run.press(self, keys: Str) {
-  @process.type_text(keys)
-  wait(1s)
-}
-
-fn Run.quit(self) {
-  @process.type_text("q")
-  expect @process.wait_for_exit(5s) == 0
-}
-
-fn Run.kill(self) {
-  @process.signal(:kill)
-  expect @process.wait_for_exit(5s) is not none
-}
 
 // Returns the one line that the program gives, once it's sure that g is as it was.
 fn refusal(arguments: Str) -> Text {
@@ -184,11 +133,7 @@ test "a missing folder isn't made, and a file that can't be read isn't replaced"
   })
 }
 
-fn Run.header(self) -> Text { @frame().text().lines()[0] }
-
 fn Run.warns(self) -> Bool { @header().contains("NOT SAVED") }
-
-fn make_folder(path: Path) { main_host().run_function(() => io.make_folders(path)) }
 
 fn rename(from: Path, to: Path) { main_host().run_function(() => io.rename(from, to)) }
 
@@ -266,8 +211,6 @@ test "a new game is refused only if it leaves no file" with scenarios {
     run.quit()
   })
 }
-
-fn names_at_home() -> List<Text> { main_host().run_function(() => io.list_names("home")) }
 
 test "with no options the game is kept in HOME, and a seed alone is a throwaway" with scenarios {
   in_empty_folder(() => {

@@ -1,0 +1,62 @@
+// Runs copies of the real main on a simulated machine, and reads their screens back.
+import io
+import extra/tui
+import server/scenarios { HostProcess, becomes_true, main_host, start_command, wait }
+import ./main
+import ./model
+import ./screen { board_area, read_board }
+
+const leave_full_screen = "\x1b[?1049l"
+
+pub fn in_empty_folder(scene: fn()) { scenarios.run(main.main, autostart: false, scene) }
+
+pub data Run { process: HostProcess }
+
+pub fn Run.new(arguments: Str) -> Run {
+  run = Run { process: start_command(arguments, has_terminal: true) }
+  run.process.resize(72, 20)
+  expect becomes_true(5s, () => run.shows("q quit"))
+  run
+}
+
+// Returns the last screen that the game showed, even if it has ended.
+pub fn Run.frame(self) -> tui.Frame {
+  var pane = tui.Pane.new(72, 20, 0)
+  _ = pane.push(@process.terminal_output().cut_text(leave_full_screen).0.bytes)
+  pane.frame(0)
+}
+
+// Returns what was printed after the terminal was put back, or none if it wasn't put back.
+pub fn Run.last_words(self) -> Text? {
+  output = @process.terminal_output()
+  (try output.cut_text(leave_full_screen).1).trim()
+}
+
+pub fn Run.shows(self, text: Str) -> Bool { @frame().text().contains(text) }
+
+pub fn Run.board(self) -> model.Board { read_board(board_area(@frame())) }
+
+pub fn Run.starting_row(self) -> Text { @board().rows[0].on }
+
+pub fn Run.target(self) -> Text { (@board().rows.last() else panic("there's no board")).on }
+
+pub fn Run.press(self, keys: Str) {
+  @process.type_text(keys)
+  wait(1s)
+}
+
+pub fn Run.quit(self) {
+  @process.type_text("q")
+  expect @process.wait_for_exit(5s) == 0
+}
+
+pub fn Run.kill(self) {
+  @process.signal(:kill)
+  expect @process.wait_for_exit(5s) is not none
+}
+
+pub fn Run.header(self) -> Text { @frame().text().lines()[0] }
+
+pub fn make_folder(path: Path) { main_host().run_function(() => io.make_folders(path)) }
+
+pub fn names_at_home() -> List<Text> { main_host().run_function(() => io.list_names("home")) }

@@ -60,7 +60,9 @@ pub fn open(path: Path, seed: Int?) -> (App, Saver) {
   (app, Saver { file, latest, has_failed })
 }
 
-pub fn new_game(seed: Int?) -> App { App(seed else Random.below(Int.max_value())) }
+pub fn new_game(seed: Int?) -> App { App(seed_or_random(seed)) }
+
+pub fn seed_or_random(seed: Int?) -> Int { seed else Random.below(Int.max_value()) }
 
 fn carry_on(contents: [u8], seed: Int?) -> App {
   claim if succeeds and seed is some(wanted) { result.seed == wanted }

@@ -8,6 +8,8 @@ import terminal
 import extra/term_ui as ui
 import ./app { App }
 import ./autosave { Autosave, Refusal, Saver }
+import ./levels { Level, Misfit, difficulty_of, last_level }
+import ./named_target { Mistake }
 import ./view
 
 // A puzzle: flip cells in the starting row until a cellular rule turns it into the target.
@@ -19,12 +21,18 @@ import ./view
 // --seed alone is a throwaway game, which reads and writes no file. With --save
 // too, a new game is dealt from that seed. An existing game carries on if it
 // began from that seed, and is otherwise refused.
+//
+// --target N:ROW is a throwaway game too, so it can't go with --save. N is a
+// puzzle's number, from 1 to 12. ROW is its target, from the left, with 1 for
+// on and 0 for off, as in --target 3:11111101. A target is refused if no row
+// reaches it, or if it's too easy for that puzzle.
 data Options {
   seed: Int?,       // deal the same puzzles each time
   save: cli.File?,  // keep the game in FILE instead
-}
+  target: Text?,    // open on puzzle N, with ROW as its target
+} where target is none or save is none, "--target is a throwaway game, so it can't go with --save"
 
-Options is cli.Cli { save as "--save FILE" }
+Options is cli.Cli { save as "--save FILE", target as "--target N:ROW" }
 
 // How long the program has to finish after a signal such as SIGTERM.
 const time_to_stop = 5s
@@ -63,8 +71,38 @@ fn play_saved(path: Path, seed: Int?) -> u8 {
   }
 }
 
-fn play_throwaway(seed: Int?) -> u8 {
-  with Autosave = Saver.throwaway() { play(autosave.new_game(seed)) }
+fn play_throwaway(take app: App) -> u8 {
+  with Autosave = Saver.throwaway() { play(app) }
+}
+
+fn play_target(text: Str, seed: Int?) -> u8 {
+  target = named_target.parse(text) catch e { return usage_error(describe_mistake(e)) }
+  app = App.with_target(autosave.seed_or_random(seed), target.level, target.row) catch e {
+    return usage_error(describe_misfit(e, target.level))
+  }
+
+  play_throwaway(app)
+}
+
+fn usage_error(message: LogLine) -> u8 { cli.report(cli.invalid("starting-row", message)) }
+
+fn describe_mistake(mistake: Mistake) -> LogLine {
+  match mistake {
+    :no_colon => "--target needs a colon between N and ROW, as in 3:11111101"
+    :bad_level => "--target needs a puzzle's number from 1 to {last_level} before the colon"
+    :bad_cell => "--target needs a row of only 0s and 1s after the colon"
+    :wrong_length(level) => {
+      "--target needs {difficulty_of(level).automaton.width} cells for puzzle {level}"
+    }
+  }
+}
+
+fn describe_misfit(misfit: Misfit, level: Level) -> LogLine {
+  flips = difficulty_of(level).min_flips
+  match misfit {
+    :unreachable => "--target can't be reached from any starting row in puzzle {level}"
+    :too_easy => "--target is too easy for puzzle {level}, which must take at least {flips} flips"
+  }
 }
 
 fn report(path: Path, refusal: Refusal) -> u8 {
@@ -84,11 +122,12 @@ fn save_path(options: Options) -> Path? {
 
 fn main() -> u8 {
   options = cli.read<Options>("starting-row") catch e { return cli.report(e) }
+  if options.target is some(target) { return play_target(target, options.seed) }
 
   // With no terminal, `play` only reports that, so no file should be touched first.
   has_terminal = Terminal.is_terminal(:input) and Terminal.is_terminal(:output)
   is_throwaway = options.seed is not none and options.save is none
-  if is_throwaway or not has_terminal { return play_throwaway(options.seed) }
+  if is_throwaway or not has_terminal { return play_throwaway(autosave.new_game(options.seed)) }
 
   path =
     save_path(options) else return io.report(1, "starting-row: HOME isn't set, so give --save FILE")

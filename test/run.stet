@@ -116,9 +116,18 @@ fn move_the_folder(program: Setting) {
   second.expect_exit(1)
 }
 
+// No target has more solutions for the choice of locks to look through than puzzle 11's empty one.
+fn play_named_targets(program: Setting) {
+  var run = start("{program} --target 11:0000000000000000", until: "Puzzle 11 of 12, 0 solved")
+  run.press("h ".repeat(12), until: "Solved in")
+  run.quit()
+  start("{program} --target 12:1111111111111111", until: "can't be reached").expect_exit(2)
+}
+
 fn main() {
   program = settings.text("PROGRAM") else panic("PROGRAM isn't set")
   play_largest_puzzle(program)
   suspend_kill_and_hang_up(program)
   move_the_folder(program)
+  play_named_targets(program)
 }

@@ -6,6 +6,7 @@ import ./game { Game, SavedGame, max_saved_flips }
 import ./levels {
   Level, deal, deal_another, deal_with_target, difficulty_of, fits_level, is_of_level, last_level,
 }
+import ./puzzle { Puzzle }
 import ./rows { Row }
 
 // The two ways to give up an attempt at a puzzle.
@@ -52,6 +53,24 @@ pub fn App.new(seed: Int) -> App {
 
 // Opens on `level`, with `target` in place of the puzzle that the seed deals there.
 pub fn App.with_target(seed: Int, level: Level, target: Row) -> App {
+  claim if succeeds {
+    result.level == level
+      and result.question is none
+      and result.game().puzzle.target == target
+      and result.game().is_fresh()
+      and not result.game().is_won()
+  }
+
+  claim every met: Puzzle {
+    if met.target == target and is_of_level(met, level) { succeeds }
+  }
+
+  // The other puzzles, and the deals to come, are those that the seed alone gives.
+  claim if succeeds {
+    identical(result.rng, App(seed).rng)
+      and every at in 0..last_level { at == level - 1 or result.games[at] == App(seed).games[at] }
+  }
+
   var app = App(seed)
 
   // The locks have a generator of their own, so that the deals to come are still the seed's.

@@ -1,4 +1,3 @@
-import ./puzzle { Puzzle }
 import ./rows { flipped }
 
 test "there has to be one puzzle for each level, in order" {

@@ -10,6 +10,7 @@ import ./app { App }
 import ./autosave { Autosave, Refusal, Saver }
 import ./levels { Level, Misfit, difficulty_of, last_level }
 import ./named_target { Mistake }
+import ./save_file { SaveFile }
 import ./view
 
 // A puzzle: flip cells in the starting row until a cellular rule turns it into the target.
@@ -121,6 +122,11 @@ fn save_path(options: Options) -> Path? {
 }
 
 fn main() -> u8 {
+  // With --target, no saved game is ever opened.
+  claim before SaveFile.open(_, _) {
+    any cli.read<Options>(_) returned given { given.target is none }
+  }
+
   options = cli.read<Options>("starting-row") catch e { return cli.report(e) }
   if options.target is some(target) { return play_target(target, options.seed) }
 

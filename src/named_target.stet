@@ -1,6 +1,6 @@
 // Reads a target that the player names as N:ROW, such as 3:11111101.
 import ./levels { Level, difficulty_of }
-import ./rows { Row, flipped }
+import ./rows { Row, flipped, is_on, max_width }
 
 pub data NamedTarget { level: Level, row: Row }
 
@@ -17,6 +17,11 @@ pub fn parse(text: Str) -> NamedTarget {
 }
 
 fn row_of(cells: [u8]) -> Row {
+  require cells.size <= max_width
+  claim every column in 0..max_width {
+    is_on(result, column) == (column < cells.size and cells[column] == '1')
+  }
+
   var row: Row = 0
   for column, cell in cells {
     if cell == '1' { row = flipped(row, column) }

@@ -24,9 +24,18 @@ pub fn all_on(width: Width) -> Row {
   u16.max_value() >> (max_width - width)
 }
 
-// Returns each row of this width for which `holds` is true.
-pub fn rows_where(width: Width, holds: fn(Row) -> Bool) -> List<Row> {
-  List.filled_by(Int(all_on(width)) + 1, number => u16(number)).filter(holds)
+pub spec fn fits_in(row: Row, width: Width) -> Bool { (row & ~all_on(width)) == 0 }
+
+pub fn all_rows(width: Width) -> List<Row> {
+  claim every row: Row { result.has(row) == fits_in(row, width) }
+
+  rows = List.filled_by(Int(all_on(width)) + 1, number => u16(number))
+  prove every row: Row { fits_in(row, width) == (row <= all_on(width)) }
+  prove every row: Row {
+    if row <= all_on(width) { rows[row] == row }
+  }
+
+  rows
 }
 
 // Returns how many flips it takes to turn one row into the other.

@@ -101,8 +101,6 @@ pub fn deal_with_target(level: Level, target: Row, edit rng: Rng) -> Puzzle {
   solutions = shuffled(rows_that_reach(difficulty.automaton, target), edit rng)
   prove every met: Puzzle {
     if met.target == target and met.automaton == difficulty.automaton { not solutions.is_empty() }
-  } by {
-    solutions_of(met, solutions)
   }
 
   if solutions.is_empty() { fail Misfit.unreachable }
@@ -169,11 +167,6 @@ proof fn solutions_of(puzzle: Puzzle, rows: [Row]) {
 
   claim if are_rows_that_reach(rows, puzzle.automaton, puzzle.target) {
     any row in rows { (row & puzzle.locked) == puzzle.opening }
-  }
-
-  prove every row: Row {
-    puzzle.allows(row)
-      == (fits_in(row, puzzle.automaton.width) and (row & puzzle.locked) == puzzle.opening)
   }
 }
 

@@ -31,9 +31,6 @@ pub fn all_rows(width: Width) -> List<Row> {
 
   rows = List.filled_by(Int(all_on(width)) + 1, number => u16(number))
   prove every row: Row { fits_in(row, width) == (row <= all_on(width)) }
-  prove every row: Row {
-    if row <= all_on(width) { rows[row] == row }
-  }
 
   rows
 }

@@ -5,9 +5,10 @@ later, produces the target at the bottom. The twelve puzzles grow from 6 cells a
 to 16 cells, 7 generations and 4 locked cells.
 
     stet build
-    tmp/main             # carries on your game, in a terminal of at least 72 by 20
-    tmp/main --save g    # keeps the game in the file g instead
-    tmp/main --seed 7    # a throwaway game, with the same puzzles each time
+    tmp/main                      # carries on your game, in a terminal of at least 72 by 20
+    tmp/main --save g             # keeps the game in the file g instead
+    tmp/main --seed 7             # a throwaway game, with the same puzzles each time
+    tmp/main --target 3:11111101  # a throwaway game that opens on puzzle 3, with that target
 
 | Key | What it does |
 |-|-|
@@ -25,12 +26,20 @@ A capital does the same as its small letter.
 ## Your saved game
 The game saves itself at each change, and carries on where you left it, however it ended. All twelve puzzles come back, and so do the deals still to come. Leaving turns a question down.
 
-- With no options, it's kept in `.starting-row` in your home folder, HOME. `--save FILE` keeps it in FILE instead, which you need if HOME is unset or empty.
+- With no options, it's kept in `.starting-row` in your home folder, HOME. `--save FILE` keeps it in FILE instead, which a saved game needs if HOME is unset or empty.
 - If that file doesn't exist, a new game begins and is saved at once. Remove the file to start over.
 - `--seed N` alone is a throwaway game. It reads and writes no file.
 - With `--seed N` and `--save FILE`, a new game is dealt from that seed. An existing game carries on if it began from that seed, and is otherwise refused.
 - A file is also refused if another copy is using it, if it's damaged or can't be read, or if a new game can't be written there. One line says why, the exit code is 1, and the file is left as it was.
 - If a save fails, the game goes on with a red "NOT SAVED" in the header, until a later change is saved. Pressing q then tries once more, and if that fails, says why and exits with 1.
+
+## Playing a target that you name
+`--target N:ROW` plays a target again, or one from a friend. N is a puzzle's number, from 1 to 12. ROW is the target, written from the left, with 1 for on and 0 for off.
+
+- The game opens on puzzle N, with its usual rule, generations and number of locks. The program chooses the locks, and with `--seed` it chooses the same ones each time.
+- The other eleven puzzles are dealt as usual. r keeps ROW, and d deals another target.
+- It's a throwaway game, so it doesn't need HOME, and can't go with `--save`.
+- A bad `--target` gets one line that says what's wrong, and exit code 2. That includes a target that no starting row reaches, and one that's too easy for puzzle N wherever the locks go. Any target that you've met in puzzle N is accepted.
 
 ## Reading the screen
 - Each cell follows from the three above it. The chart shows all eight cases, and highlights the one at the cursor.
@@ -54,11 +63,15 @@ The game saves itself at each change, and carries on where you left it, however 
 - Restoring what was saved gives the same game: the puzzle on the screen, the deals to come, and each puzzle's target, locks, row, cursor, counts, hint and latest flip. Only a question is gone, and each highlight is fully spread. No game that you can reach is refused, up to 2^62 flips in a puzzle.
 - Whatever bytes a file holds, making a game of them never panics. They're either refused, or give twelve solvable puzzles of the right levels, with their locked cells as they opened and no hint but the right one.
 - With `--seed N`, a saved game carries on only if the seed that's saved in it is N.
+- A named target opens on its own puzzle, unsolved and with nothing counted, and all of the above holds for it too. The other eleven puzzles, and what later deals are drawn from, are those of the seed alone.
+- No target that a puzzle could be dealt is refused for that puzzle, whatever the seed.
+- With `--target`, no saved game is ever opened.
 
 ## Where the proofs stop
 - They cover each action, such as a flip or a yes, but not which key calls it, or anything that's drawn.
 - That you can't change puzzles while a question shows is checked on every call.
 - The dealer checks each puzzle as it deals it, and draws again if it's too easy or repeats the target. That it soon finds one is only tested.
+- The proofs about a named target begin once N and ROW have been read. Of the reading, only that each 1 turns on its own cell is proved.
 - They take each level's numbers from the table in src/levels.stet. Tests check that the levels grow, and the sizes of the first and the last.
 - The proof of saving and restoring stops at the values. Turning them into bytes and back, and all that's done with the file, is only tested.
 - Only the search for a hint is proved to always finish without a panic, and making a game of a file's bytes never to panic. The rest is proved of calls that finish, and checks its indexes and sums at run time.
@@ -76,4 +89,6 @@ The game saves itself at each change, and carries on where you left it, however 
 - That two copies never play from one file, even if they start together, and that a refused file is unchanged.
 - That a file that's cut short, added to or changed in any one bit is refused as damaged.
 - Which file is used, each refusal's message, and "NOT SAVED".
-- A script solves the largest puzzle in the built program, and answers both questions. It also suspends, kills and resumes a game, and moves its folder away.
+- That one seed's twelve puzzles, and one file that an earlier version saved, are as they were.
+- How `--target` is read, each of its errors, that its locks vary and a seed repeats them, and that it leaves HOME as it was. Which targets are refused, and why, is compared with a plain version on some of the smaller levels.
+- A script solves the largest puzzle in the built program, and answers both questions. It also suspends, kills and resumes a game, moves its folder away, and solves the named target that has the most solutions.

@@ -58,23 +58,24 @@ The game saves itself at each change, and carries on where you left it, however 
 - The puzzle that you get, at first or after a restart or a new deal, is unsolved, with its unlocked cells off and no flips or hints counted. A restart keeps the puzzle, and a new deal has a different target from the one that it replaces.
 - Once you've flipped a cell, that puzzle is never restarted or replaced, and a win is never lost, unless you say yes to a question about it. A yes does what was asked, and with no question it changes no puzzle. With no flip counted, a restart or a new deal happens at once.
 - Asking a question, or turning it down, changes no puzzle and nothing that will be dealt later.
-- Moving takes the cursor one cell, stops at the ends, and changes nothing else in your game. A hint changes no cell.
+- Moving takes the cursor one cell, stops at the ends, and changes nothing else in any puzzle. A hint changes no cell.
 - Nothing that you do changes a puzzle that isn't on the screen. Going to the next or the previous puzzle changes none of them.
 - Restoring what was saved gives the same game: the puzzle on the screen, the deals to come, and each puzzle's target, locks, row, cursor, counts, hint and latest flip. Only a question is gone, and each highlight is fully spread. No game that you can reach is refused, up to 2^62 flips in a puzzle.
-- Whatever bytes a file holds, making a game of them never panics. They're either refused, or give twelve solvable puzzles of the right levels, with their locked cells as they opened and no hint but the right one.
+- Nothing in a save can crash the code that makes a game of it. The save is either refused, or gives twelve solvable puzzles of the right levels, with no locked cell changed and no wrong hint.
 - With `--seed N`, a saved game carries on only if the seed that's saved in it is N.
-- A named target opens on its own puzzle, unsolved and with nothing counted, and all of the above holds for it too. The other eleven puzzles, and what later deals are drawn from, are those of the seed alone.
-- No target that a puzzle could be dealt is refused for that puzzle, whatever the seed.
+- A named target opens on its own puzzle, unsolved and with no flips or hints counted, and the rules of play above hold for it too. Naming it doesn't change the seed's other eleven puzzles, or the random numbers for later deals.
+- Any target that you could meet in puzzle N is accepted for puzzle N, whatever the seed.
 - With `--target`, no saved game is ever opened.
 
 ## Where the proofs stop
-- They cover each action, such as a flip or a yes, but not which key calls it, or anything that's drawn.
+- The proofs cover each action, such as a flip or a yes, but not which key calls it, or anything that's drawn.
+- They don't say that moving, flipping, a hint, a restart or changing puzzles leaves the deals to come alone.
 - That you can't change puzzles while a question shows is checked on every call.
 - The dealer checks each puzzle as it deals it, and draws again if it's too easy or repeats the target. That it soon finds one is only tested.
-- The proofs about a named target begin once N and ROW have been read. Of the reading, only that each 1 turns on its own cell is proved.
-- They take each level's numbers from the table in src/levels.stet. Tests check that the levels grow, and the sizes of the first and the last.
-- The proof of saving and restoring stops at the values. Turning them into bytes and back, and all that's done with the file, is only tested.
-- Only the search for a hint is proved to always finish without a panic, and making a game of a file's bytes never to panic. The rest is proved of calls that finish, and checks its indexes and sums at run time.
+- That the seed, N and ROW that you type are the ones that the game uses is only tested. So is that a saved game does carry on when its seed matches.
+- The proofs take each level's numbers from the table in src/levels.stet. Tests check that the levels grow, and the sizes of the first and the last.
+- That your progress reaches the disk and comes back isn't proved. The proofs cover what's picked to be saved, and the game that's rebuilt from it. Turning that into bytes and back, when it's saved, and reading, locking and replacing the file are only tested.
+- The search for a hint is proved to finish and never to crash, and making a game of a save never to crash. The other proofs say what an action does if it finishes, and don't rule out a crash or a hang.
 
 ## What's only tested
 - The keys and the screen. Generated keys are played beside a plain version of the game, on every level and at many sizes. After each, the board, the status line, the count of solved puzzles and the chart's highlight are read back from the screen and compared.

@@ -29,3 +29,35 @@ NOTES.md names or implies each of these. Each was tried, and could cost a player
 - A save cut at every length, doubled and padded. Of 500 with one bit changed and the checksum mended, 395 were refused, and in the other 105 hints solved all twelve puzzles.
 - Odd paths and HOMEs, chains and loops of links, a save that was removed or replaced by `mv`, writes that fail, and 40 races of four copies for one file.
 - Suspending, closing the terminal, sizes from 1 by 1 to 1000 by 300, bursts of keys, odd keys and pastes at a question, and piping the program into itself.
+
+## 2027-01-06, second review, at a91ff70
+This looked where the review above didn't, and found one more bug about a save that's moved during play. No code has changed since that review, so its two bugs stand.
+
+### Bug
+It was seen in the built program, at 72 by 20, starting in an empty folder.
+
+**3. If a linked save is moved during play and its link is updated, progress goes to the old place, with no warning.**
+- Input: run with `--seed 7 --save k`, press q, and run `ln -s k g`. Run with `--save g`. On another terminal, run `mv k k2; ln -sf k2 g`. In the game, press h, Space, h, Space, q. Run with `--save g` again.
+- Right answer: "Puzzle 1 of 12, 1 solved", or at least "NOT SAVED" and exit code 1 from the run before. NOTES.md says that the game "is kept in the file that it leads to, which is in use under either name", and in rule 14 that stopping and starting makes no difference. Here g still leads to the game's own file.
+- What it did: it showed no warning, and exited with 0. `--save g` then said "Puzzle 1 of 12, 0 solved". The win was in a new file k, which nothing leads to and no message names. Once the game had saved, a second `--save g` also started beside it, where it had been refused as in use.
+- The same happens if the file takes its link's place (`mv k g`), and with no options when `.starting-row` is the link (`mv k .starting-row`). Unlike in bug 2, the name was a link from the start, and nothing warns.
+
+### For the owner to decide
+- Should a delayed ← be able to deal a new puzzle? A terminal sends ← as Esc, `[`, `D`. If a slow connection leaves a gap of over 50 ms inside it, the `D` is read as d. With `--seed 7 --save g`, a gap of 60 ms replaced puzzle 1 and saved that, and one of 40 ms didn't. After a flip it only asks, so what's lost is an untouched target. It isn't counted as a bug, since it follows from the rules on Esc and on capitals.
+- Should a save with two hard links be refused, or the limit be written down? After `ln g k`, the first save through g leaves k with the old game, which a second copy can then play.
+
+### Noticed, and not counted
+These come from the libraries.
+- If the save's folder is read-only, q prints an extra line that ends "(said once an hour)".
+- SIGTERM during a save that stalls for 7 s prints a stack trace, though NOTES.md says that signals give no message. The save from before that change was whole.
+- If a paste begins and its end never arrives, no key works, not even Ctrl-C.
+
+### What was tried, and was right
+- Files and folders that can't be read, written or listed, and a save made read-only during play. A private save stays private.
+- 60 seeds with random keys, in the version from before `--target` (ee9c4d0), in this one, and in one after the other. The saves were the same, byte for byte.
+- 10,000 deals in one saved game, and 2,400 failed saves followed by a good one. Open files didn't grow, and the deals took under 4 MB.
+- A slow disk, a save that stalls for 35 s, and keys that arrive just behind q or Ctrl-C.
+- Names of up to 256 bytes, paths with `/./` and `..`, linked folders, and a folder that's replaced during play.
+- About 30 odd command lines, such as missing values, repeated options and `=` forms.
+- Other terminals' codes for arrows and function keys, and arrows split briefly during a fan or a save. NO_COLOR, a dumb or unset TERM, and a terminal that reports no size.
+- Under tmux and bash: `bg`, `fg`, `kill %1`, starting in the background, a resize while suspended at a question, and solving all twelve puzzles.

@@ -5,6 +5,7 @@ import server/scenarios {
   write_file,
 }
 import ./running { Run, in_empty_folder, make_folder, names_at_home }
+import ./shell { cp, overwrite }
 
 const right = "\x1b[C"
 const ctrl_c = "\x03"
@@ -312,5 +313,75 @@ test "of two copies that start together, one plays and the other is refused" wit
     [refused] = copies.filter(process => process.exit_code() is not none) else panic("not just one")
     expect refused.exit_code() == 1
     expect refused.terminal_output().trim() == "starting-row: g is in use by another game"
+  })
+}
+
+fn meanwhile(commands: fn() fails io.Error) {
+  main_host().run_function(() => commands() catch e { panic("{e}") })
+}
+
+fn make_backup() {
+  run = Run("--seed 8 --save backup")
+  run.press("h h h nh h ")
+  run.quit()
+}
+
+// Presses a key that ends the game, and returns the exit code and what was printed.
+fn Run.leave(self, key: Str) -> (Int?, Text?) {
+  @press(key)
+  (@process.exit_code(), @last_words())
+}
+
+const g_has_changed = "starting-row: can't use g: it has changed since it was read"
+
+test "a backup that's copied over the save stays, with a warning" with scenarios {
+  in_empty_folder(() => {
+    make_backup()
+    run = begin()
+    meanwhile(() => cp("backup", "g"))
+    run.press(right)
+    expect run.warns() and run.leave("q") == (1, g_has_changed)
+    expect read_file_bytes("g") == read_file_bytes("backup")
+    expect come_back().shows("Puzzle 2 of 12, 2 solved")
+  })
+}
+
+test "so does a file that's no game" with scenarios {
+  in_empty_folder(() => {
+    run = begin()
+    meanwhile(() => overwrite("g", "hello\n"))
+    run.press(right)
+    expect run.warns() and run.leave("q") == (1, g_has_changed)
+    expect read_file_bytes("g") == copy "hello\n".bytes
+  })
+}
+
+test "so does a backup that's copied over the save in HOME" with scenarios {
+  in_empty_folder(() => {
+    make_backup()
+    run = Run("HOME=.")
+    meanwhile(() => cp("backup", ".starting-row"))
+    run.press(right)
+    expect run.warns() and read_file_bytes(".starting-row") == read_file_bytes("backup")
+  })
+}
+
+test "the game saves again once its save is put back, or the other file is removed" with scenarios {
+  in_empty_folder(() => {
+    make_backup()
+    run = begin()
+    meanwhile(() => cp("g", "mine"))
+    meanwhile(() => cp("backup", "g"))
+    run.press("h ")
+    expect run.warns()
+    meanwhile(() => cp("mine", "g"))
+    run.press("h")
+    expect not run.warns()
+    meanwhile(() => overwrite("g", "hello\n"))
+    run.press(" ")
+    expect run.warns()
+    meanwhile(() => io.remove("g"))
+    expect run.leave("q") == (0, "")
+    expect come_back().shows("Puzzle 1 of 12, 1 solved")
   })
 }

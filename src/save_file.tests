@@ -1,5 +1,6 @@
 import system { FakeDisk }
 import tasks
+import ./shell { Command, Name, listing }
 
 with Fs, Disk, FileInfo, FileControl = FakeDisk.new()
 
@@ -111,4 +112,39 @@ test "copies that start at the same time never have the file together" {
   if each(false, true) { io.save("g", "") }
   added = simulate(only: [], () => tasks.map_index(3, _ => take_a_turn() + take_a_turn()))
   expect added.sum() > 0 and io.read("g").size == added.sum()
+}
+
+type Step = save | run(Command) | run_and_save(Command) | start_another_copy(Name)
+
+test "a save replaces only what was last saved, whatever else is done" (steps: List<Step>) {
+  io.save("g", "game 000")
+  io.save("other", "a backup")
+  var file = opened("g"), last_saved = io.read("g")
+  var another: SaveFile? = none, anothers_file: io.Stat? = none
+  for index, step in steps {
+    if step is :run(command) | :run_and_save(command) { command.run() }
+    if step is :start_another_copy(name) {
+      another = opened(name.path()) catch _ { continue }
+      anothers_file = io.stat(name.path())
+    }
+
+    if step is not :save | :run_and_save(_) { continue }
+    var expected = listing()
+    is_anothers =
+      anothers_file is some(theirs) and io.stat("g") is some(here) and here.is_same_file(theirs)
+    may_save = not expected.has("g") or (expected.get("g") == last_saved and not is_anothers)
+
+    contents = "game {(index + 1).zero_pad(3)}"
+    var is_saved = true
+    file.save(contents) catch _ { is_saved = false }
+    if may_save {
+      last_saved = copy contents.bytes
+      expected["g"] = last_saved
+    }
+
+    expect listing() == expected and is_saved == may_save
+    if is_saved { expect opened("g") fails io.Error { reason: :busy, .. } }
+  }
+
+  _ = take another
 }

@@ -22,6 +22,7 @@
 16. A refused file is never changed, and two copies never play from one file at once.
 17. A game begun with `--target` never reads or changes a saved game.
 18. Without `--target`, each seed deals what it always has, and a game that an earlier version saved carries on.
+19. A running game never overwrites anything that I've put in its save's place.
 
 ## Other rules
 - Any puzzle can be played at any time, and each keeps its progress. After the last comes the first.
@@ -47,7 +48,7 @@
 - A game whose file can be read but not written carries on, and shows "NOT SAVED" at its first change.
 - A kill in the middle of saving can leave a hidden draft beside the file. The next save removes it.
 - If the file is removed during play, the next change writes it again.
-- A running game never overwrites another file that has taken its save's place. It shows "NOT SAVED" until the name is free, or holds what it last saved.
+- Only the bytes say whose a file is. So an exact copy of the latest save is saved over, and an older save of the same game isn't.
 - If FILE is a symbolic link, the game is kept in the file that it leads to, which is in use under either name. A folder, a pipe or a device can't be used.
 - Having no terminal is reported before anything about HOME or the file.
 - `--target` is a usage error if no starting row reaches ROW (rule 1), or if every choice of locks leaves it already solved or nearer to a solution than its level allows (rule 7). Whether it's refused doesn't depend on the seed.

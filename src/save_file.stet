@@ -21,8 +21,8 @@ pub fn SaveFile.open(path: Path, max_bytes: Size) -> SaveFile {
   SaveFile { path: target, contents: file.read_all(max_bytes), held: file }
 }
 
-// Replaces only this copy's own file. If another has taken its name, this fails with :busy,
-// :exists or :changed.
+// Replaces only a file that holds what this copy last saved or opened, and that no other copy has.
+// For any other file, this fails with :busy, :exists or :changed.
 pub fn SaveFile.save(edit self, contents: [u8]) {
   overwrite: Overwrite = if @reclaim() { :writable } else { :nothing }
   name = @path.name() else fail io.error(@path, :is_folder)
@@ -53,14 +53,24 @@ pub fn SaveFile.save(edit self, contents: [u8]) {
 }
 
 // Returns whether there's a file at the path, once it's sure that any such file is this copy's.
-// While a game runs, its file may be removed, begun again by another copy, or put back.
+// While a game runs, its file may be removed, written over, begun again by another copy, or put
+// back.
 fn SaveFile.reclaim(edit self) -> Bool {
-  if @held is some(file) and is_at(file, @path) { return true }
-  file = open_locked(@path) else return false
+  // The lock only keeps other copies out, so even the file that's held has to be read.
+  if @held is some(file) and is_at(file, @path) {
+    @check_contents(file)
+  } else {
+    found = open_locked(@path) else return false
+    @check_contents(found)
+    @held = found
+  }
+
+  true
+}
+
+fn SaveFile.check_contents(self, file: io.File) {
   ours = @contents else fail file.error(:exists)
   if file.size() != ours.size or file.read_all(ours.size) != ours { fail file.error(:changed) }
-  @held = file
-  true
 }
 
 fn fill_and_publish(draft: io.File, contents: [u8]) {

@@ -1,4 +1,5 @@
-// What a player might do to a save from another terminal. Like the real commands, these ignore locks.
+// What a player might do to a save from another terminal. Like the real commands, these ignore
+// locks.
 import io
 
 // Writes in place, so an existing file keeps its identity, and any lock that's on it.

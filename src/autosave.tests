@@ -5,7 +5,7 @@ import server/scenarios {
   write_file,
 }
 import ./running { Run, in_empty_folder, make_folder, names_at_home }
-import ./shell { cp, overwrite }
+import ./shell { cp, ln, overwrite }
 
 const right = "\x1b[C"
 const ctrl_c = "\x03"
@@ -383,5 +383,78 @@ test "the game saves again once its save is put back, or the other file is remov
     meanwhile(() => io.remove("g"))
     expect run.leave("q") == (0, "")
     expect come_back().shows("Puzzle 1 of 12, 1 solved")
+  })
+}
+
+const win = "h h "
+
+fn begin_linked() -> Run {
+  Run("--seed 7 --save k").quit()
+  meanwhile(() => ln("k", "g"))
+  begin()
+}
+
+fn is_link(path: Path) -> Bool {
+  main_host().run_function(() => file_details.metadata(path, follow: false)?.kind is some(:link))
+}
+
+fn has_one_win(arguments: Str) -> Bool {
+  run = Run(arguments)
+  run.quit()
+  run.shows("Puzzle 1 of 12, 1 solved")
+}
+
+test "a linked save that's moved is followed, and stays in use" with scenarios {
+  in_empty_folder(() => {
+    run = begin_linked()
+    rename("k", "k2")
+    meanwhile(() => ln("k2", "g"))
+    run.press(win)
+    expect not run.warns()
+    expect refusal("--save g") == "starting-row: g is in use by another game"
+    expect refusal("--save k2") == "starting-row: k2 is in use by another game"
+    expect run.leave("q") == (0, "")
+    expect is_link("g") and read_file_bytes("k") is none and has_one_win("--save g")
+  })
+}
+
+test "so is one that takes its link's place" with scenarios {
+  in_empty_folder(() => {
+    run = begin_linked()
+    rename("k", "g")
+    run.press(win)
+    expect not run.warns() and refusal("--save g") == "starting-row: g is in use by another game"
+    expect run.leave("q") == (0, "")
+    expect read_file_bytes("k") is none and has_one_win("--save g")
+  })
+}
+
+test "nothing is saved while the link leads to another game" with scenarios {
+  in_empty_folder(() => {
+    make_backup()
+    backup = read_file_bytes("backup")
+    run = begin_linked()
+    meanwhile(() => ln("backup", "g"))
+    run.press("h ")
+    expect run.warns()
+    meanwhile(() => ln("k", "g"))
+    run.press("h ")
+    expect not run.warns() and run.leave("q") == (0, "")
+    expect read_file_bytes("backup") == backup and has_one_win("--save g")
+  })
+}
+
+test "a save that's moved, with a link left in its place, is followed" with scenarios {
+  in_empty_folder(() => {
+    is_at_home = each(false, true)
+    name: Path = if is_at_home { ".starting-row" } else { "g" }
+    Run("--seed 7 --save {name.display()}").quit()
+    arguments = if is_at_home { "HOME=." } else { "--save g" }
+    run = Run(arguments)
+    rename(name, "k")
+    meanwhile(() => ln("k", name))
+    run.press(win)
+    expect not run.warns() and run.leave("q") == (0, "")
+    expect is_link(name) and has_one_win(arguments) and has_one_win("--save k")
   })
 }

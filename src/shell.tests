@@ -1,5 +1,6 @@
 // What a player might do to a save from another terminal. Like the real commands, these ignore
 // locks.
+import file_details
 import io
 
 // Writes in place, so an existing file keeps its identity, and any lock that's on it.
@@ -10,6 +11,12 @@ pub fn overwrite(path: Path, contents: [u8]) {
 }
 
 pub fn cp(from: Path, to: Path) { overwrite(to, io.read(from)) }
+
+// As `ln -sf` does.
+pub fn ln(target: Path, at: Path) {
+  io.remove(at)
+  file_details.make_symlink(target, at)
+}
 
 // With only three names, drawn commands often meet.
 pub type Name = g | k | other

@@ -1,6 +1,6 @@
 import system { FakeDisk }
 import tasks
-import ./shell { Command, Name, listing }
+import ./shell { Command, Name, follow, listing }
 
 with Fs, Disk, FileInfo, FileControl = FakeDisk.new()
 
@@ -116,7 +116,11 @@ test "copies that start at the same time never have the file together" {
 
 type Step = save | run(Command) | run_and_save(Command) | start_another_copy(Name)
 
-test "a save replaces only what was last saved, whatever else is done" (steps: List<Step>) {
+test "a save goes where the name leads, and replaces only what was last saved" (
+  begins_linked: Bool,
+  steps: List<Step>,
+) {
+  if begins_linked { shell.ln("k", "g") }
   io.save("g", "game 000")
   io.save("other", "a backup")
   var file = opened("g"), last_saved = io.read("g")
@@ -130,18 +134,21 @@ test "a save replaces only what was last saved, whatever else is done" (steps: L
 
     if step is not :save | :run_and_save(_) { continue }
     var expected = listing()
-    is_anothers =
-      anothers_file is some(theirs) and io.stat("g") is some(here) and here.is_same_file(theirs)
-    may_save = not expected.has("g") or (expected.get("g") == last_saved and not is_anothers)
-
     contents = "game {(index + 1).zero_pad(3)}"
-    var is_saved = true
-    file.save(contents) catch _ { is_saved = false }
-    if may_save {
-      last_saved = copy contents.bytes
-      expected["g"] = last_saved
+    var may_save = false
+    if follow(expected, "g") is some(name) {
+      is_anothers =
+        anothers_file is some(theirs) and io.stat("g") is some(here) and here.is_same_file(theirs)
+      is_ours = expected.get(name) == :file(last_saved) and not is_anothers
+      may_save = is_ours or not expected.has(name)
+      if may_save {
+        last_saved = copy contents.bytes
+        expected[name] = :file(last_saved)
+      }
     }
 
+    var is_saved = true
+    file.save(contents) catch _ { is_saved = false }
     expect listing() == expected and is_saved == may_save
     if is_saved { expect opened("g") fails io.Error { reason: :busy, .. } }
   }

@@ -29,23 +29,48 @@ pub fn Name.path(self) -> Path {
   }
 }
 
-pub type Command = cp(Name, Name) | mv(Name, Name) | rm(Name) | cut(Name) | add(Name) | spoil(Name)
+pub type Command =
+  | cp(Name, Name)
+  | mv(Name, Name)
+  | ln(Name, Name)
+  | rm(Name)
+  | cut(Name)
+  | add(Name)
+  | spoil(Name)
 
-// A command that makes no sense, such as copying a missing file, does nothing.
+// A command that makes no sense, such as copying a missing file or a loop of links, does nothing.
 pub fn Command.run(self) {
   {
     match self {
       :cp(from, to) => cp(from.path(), to.path())
       :mv(from, to) => io.rename(from.path(), to.path())
+      :ln(target, at) => ln(target.path(), at.path())
       :rm(name) => io.remove(name.path())
       :cut(name) => overwrite(name.path(), io.read(name.path()).first_items(3))
       :add(name) => overwrite(name.path(), concat([io.read(name.path()), "more"]))
       :spoil(name) => overwrite(name.path(), io.read(name.path()).reversed())
     }
-  } catch io.Error { reason: :missing, .. } {}
+  } catch io.Error { reason: :missing | :invalid, .. } {}
 }
 
-// Returns each name in the working folder, and what it holds.
-pub fn listing() -> Map<Text, List<u8>> {
-  Map.of(io.list_names("."), name => (name, io.read("./{name}")))
+pub type Entry = file(List<u8>) | link(Text)
+
+// Returns each name in the working folder, and what's there.
+pub fn listing() -> Map<Text, Entry> { Map.of(io.list_names("."), name => (name, entry_at(name))) }
+
+fn entry_at(name: Str) -> Entry {
+  path: Path = "./{name}"
+  if file_details.metadata(path, follow: false)?.kind != :link { return :file(io.read(path)) }
+  :link(file_details.link_target(path).utf8_lossy())
+}
+
+// Returns the name at the end of any links, which may be free. It's none for a loop.
+pub fn follow(entries: Map<Text, Entry>, start: Str) -> Text? {
+  var name: Text = start
+  for _ in 0..=entries.size {
+    some(:link(next)) = entries.get(name) else return name
+    name = next
+  }
+
+  none
 }

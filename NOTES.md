@@ -49,7 +49,7 @@
 - A kill in the middle of saving can leave a hidden draft beside the file. The next save removes it.
 - If the file is removed during play, the next change writes it again.
 - Only the bytes say whose a file is. So an exact copy of the latest save is saved over, and an older save of the same game isn't.
-- If FILE is a symbolic link, the game is kept in the file that it leads to, which is in use under either name. A folder, a pipe or a device can't be used.
+- If FILE is a symbolic link, the file that it leads to is in use under either name. A folder, a pipe or a device can't be used.
 - Having no terminal is reported before anything about HOME or the file.
 - `--target` is a usage error if no starting row reaches ROW (rule 1), or if every choice of locks leaves it already solved or nearer to a solution than its level allows (rule 7). Whether it's refused doesn't depend on the seed.
 - A named target's locks needn't be those that it had when I met it, even with the same seed.

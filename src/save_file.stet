@@ -8,6 +8,7 @@ import io
 import system { Disk, Overwrite }
 
 pub type SaveFile {
+  // If this is a link, it's followed afresh at each save.
   path: Path,
   // The version that this copy has locked, and what's in it. There's none until the file exists.
   held: io.File? = none,
@@ -16,32 +17,32 @@ pub type SaveFile {
 
 // Fails with :busy if another copy has the file. A missing file is made by the first save.
 pub fn SaveFile.open(path: Path, max_bytes: Size) -> SaveFile {
-  target = file_details.resolve_link(path)
-  file = open_locked(target) else return SaveFile { path: target }
-  SaveFile { path: target, contents: file.read_all(max_bytes), held: file }
+  file = open_locked(file_details.resolve_link(path)) else return SaveFile { path }
+  SaveFile { path, contents: file.read_all(max_bytes), held: file }
 }
 
 // Replaces only a file that holds what this copy last saved or opened, and that no other copy has.
 // For any other file, this fails with :busy, :exists or :changed.
 pub fn SaveFile.save(edit self, contents: [u8]) {
-  overwrite: Overwrite = if @reclaim() { :writable } else { :nothing }
-  name = @path.name() else fail io.error(@path, :is_folder)
+  target = @target()
+  overwrite: Overwrite = if @reclaim(target) { :writable } else { :nothing }
+  name = target.name() else fail io.error(target, :is_folder)
 
   // The name leaves out a final slash, and "g/" could never open a file that was saved as g.
-  if @path.display().ends_with("/") { fail io.error(@path, :missing) }
-  folder = match Disk.open_to_change(:path(@path)) {
+  if target.display().ends_with("/") { fail io.error(target, :missing) }
+  folder = match Disk.open_to_change(:path(target)) {
     :ok(handle) => handle
-    :failed(reason) => fail io.error(@path, reason)
+    :failed(reason) => fail io.error(target, reason)
   }
 
   draft = match Disk.draft(folder, name.bytes, overwrite, none) {
-    :ok(handle) => io.File.of(handle, @path.display())
-    :failed(reason) => fail io.error(@path, reason)
+    :ok(handle) => io.File.of(handle, target.display())
+    :failed(reason) => fail io.error(target, reason)
   }
 
   fill_and_publish(draft, contents) catch e {
     // A rename that's reported as failed may still have happened.
-    if not is_at(draft, @path) {
+    if not is_at(draft, target) {
       _ = Disk.unlink(draft.handle)  // If this fails too, the next save removes it.
       fail e
     }
@@ -49,18 +50,26 @@ pub fn SaveFile.save(edit self, contents: [u8]) {
 
   @held = draft
   @contents = copy contents
-  io.sync_parent(@path)
+  io.sync_parent(target)
 }
 
-// Returns whether there's a file at the path, once it's sure that any such file is this copy's.
+// Returns where the path leads at this moment. There needn't be a file there.
+fn SaveFile.target(self) -> Path {
+  file_details.resolve_link(@path) catch e {
+    // A link into a missing folder is reported as :denied, which would mislead the player.
+    fail if io.stat(@path) is none { io.error(@path, :missing) } else { e }
+  }
+}
+
+// Returns whether there's a file at `target`, once it's sure that any such file is this copy's.
 // While a game runs, its file may be removed, written over, begun again by another copy, or put
 // back.
-fn SaveFile.reclaim(edit self) -> Bool {
+fn SaveFile.reclaim(edit self, target: Path) -> Bool {
   // The lock only keeps other copies out, so even the file that's held has to be read.
-  if @held is some(file) and is_at(file, @path) {
+  if @held is some(file) and is_at(file, target) {
     @check_contents(file)
   } else {
-    found = open_locked(@path) else return false
+    found = open_locked(target) else return false
     @check_contents(found)
     @held = found
   }

@@ -55,6 +55,17 @@ test "a path to a missing folder isn't saved as a file" {
   expect io.list_names(".").is_empty()
 }
 
+test "nothing is saved while a link's folder is missing" {
+  io.make_folders("a")
+  shell.ln("a/k", "g")
+  var file = saved("g", "one")
+  io.rename("a", "b")
+  expect file.save("two") fails io.Error { reason: :missing, .. }
+  shell.ln("b/k", "g")
+  file.save("three")
+  expect io.read_text("b/k") == "three"
+}
+
 test "a file that's removed, or put back from a copy, is saved and locked again" {
   var file = saved("g", "one")
   io.remove("g")

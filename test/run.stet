@@ -1,5 +1,6 @@
 // Plays the built program, PROGRAM, on terminals of its own, with real signals, locks and files.
 import exec
+import file_details
 import io
 import settings
 import system { Setting }
@@ -116,6 +117,24 @@ fn move_the_folder(program: Setting) {
   second.expect_exit(1)
 }
 
+// Only the built program is held to the limits in package.stet, which have to let it follow a link
+// that's made while it runs.
+fn move_the_save_behind_a_link(program: Setting) {
+  io.make_folders("elsewhere")
+  var run = start("{program} --seed 7 --save linked", until: "Puzzle 1 of 12")
+  io.rename("linked", "elsewhere/k")
+  file_details.make_symlink("elsewhere/k", "linked")
+  run.press("h h ", until: "1 solved")
+  start("{program} --save elsewhere/k", until: "is in use by another game").expect_exit(1)
+  run.quit()
+  start("{program} --save elsewhere/k", until: "Puzzle 1 of 12, 1 solved").quit()
+
+  run = start("{program} --save linked", until: "Puzzle 1 of 12, 1 solved")
+  io.remove_tree("elsewhere")
+  run.press("nq", until: "starting-row: can't use linked: no such file or folder")
+  run.expect_exit(1)
+}
+
 // No target has more solutions for the choice of locks to look through than puzzle 11's empty one.
 fn play_named_targets(program: Setting) {
   var run = start("{program} --target 11:0000000000000000", until: "Puzzle 11 of 12, 0 solved")
@@ -129,5 +148,6 @@ fn main() {
   play_largest_puzzle(program)
   suspend_kill_and_hang_up(program)
   move_the_folder(program)
+  move_the_save_behind_a_link(program)
   play_named_targets(program)
 }

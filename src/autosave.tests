@@ -458,3 +458,21 @@ test "a save that's moved, with a link left in its place, is followed" with scen
     expect is_link(name) and has_one_win(arguments) and has_one_win("--save k")
   })
 }
+
+// Goes to the next puzzle, and runs `commands` while the save of that is waiting for the disk.
+fn Run.during_slow_save(self, commands: fn() fails io.Error) {
+  set_disk_fault(:slow(2s))
+  @press("n")
+  meanwhile(commands)
+  expect @shows("Puzzle 1 of 12") and becomes_true(10s, () => @shows("Puzzle 2 of 12"))
+  set_disk_fault(:ok)
+}
+
+test "a backup that's copied over the save during a slow save stays" with scenarios {
+  in_empty_folder(() => {
+    make_backup()
+    run = begin()
+    run.during_slow_save(() => cp("backup", "g"))
+    expect read_file_bytes("g") == read_file_bytes("backup") and run.warns()
+  })
+}

@@ -1,11 +1,11 @@
 // What a player might do to a save from another terminal. Like the real commands, these ignore
-// locks.
+// locks, and don't wait for the disk.
 import file_details
 import io
 
 // Writes in place, so an existing file keeps its identity, and any lock that's on it.
 pub fn overwrite(path: Path, contents: [u8]) {
-  file = io.open_to_write(path)
+  file = io.open_to_write(path, durable: false)
   file.resize(0)
   file.add(contents)
 }
@@ -14,7 +14,7 @@ pub fn cp(from: Path, to: Path) { overwrite(to, io.read(from)) }
 
 // As `ln -sf` does.
 pub fn ln(target: Path, at: Path) {
-  io.remove(at)
+  io.remove(at, durable: false)
   file_details.make_symlink(target, at)
 }
 
@@ -43,9 +43,9 @@ pub fn Command.run(self) {
   {
     match self {
       :cp(from, to) => cp(from.path(), to.path())
-      :mv(from, to) => io.rename(from.path(), to.path())
+      :mv(from, to) => io.rename(from.path(), to.path(), durable: false)
       :ln(target, at) => ln(target.path(), at.path())
-      :rm(name) => io.remove(name.path())
+      :rm(name) => io.remove(name.path(), durable: false)
       :cut(name) => overwrite(name.path(), io.read(name.path()).first_items(3))
       :add(name) => overwrite(name.path(), concat([io.read(name.path()), "more"]))
       :spoil(name) => overwrite(name.path(), io.read(name.path()).reversed())

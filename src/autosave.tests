@@ -5,7 +5,7 @@ import server/scenarios {
   write_file,
 }
 import ./running { Run, in_empty_folder, make_folder, names_at_home }
-import ./shell { cp, ln, overwrite }
+import ./shell { Command, Name, cp, follow, listing, ln, overwrite }
 
 const right = "\x1b[C"
 const ctrl_c = "\x03"
@@ -474,5 +474,31 @@ test "a backup that's copied over the save during a slow save stays" with scenar
     run = begin()
     run.during_slow_save(() => cp("backup", "g"))
     expect read_file_bytes("g") == read_file_bytes("backup") and run.warns()
+  })
+}
+
+test "whatever is done during a slow save, only what was last saved is replaced" (
+  begins_linked: Bool,
+  commands: List<Command>,
+) with scenarios {
+  in_empty_folder(() => {
+    write_file("other", "a backup")
+    run = if begins_linked { begin_linked() } else { begin() }
+    last_saved = read_file_bytes("g") else panic("it wasn't saved")
+    var before = Map<Text, shell.Entry>()
+    run.during_slow_save(() => {
+      for command in commands { command.run() }
+      before = listing()
+    })
+
+    after = main_host().run_function(() => listing())
+    for file in Name.all {
+      if not run.warns() and follow(before, "g") == file.name {
+        expect not before.has(file.name) or before.get(file.name) == :file(last_saved)
+        expect after.get(file.name) is some(:file(contents)) and contents != last_saved
+      } else {
+        expect after.get(file.name) == before.get(file.name)
+      }
+    }
   })
 }

@@ -53,15 +53,18 @@ pub fn Command.run(self) {
   } catch io.Error { reason: :missing | :invalid, .. } {}
 }
 
-pub type Entry = file(List<u8>) | link(Text)
+pub type Entry = file(List<u8>) | link(Text) | folder
 
 // Returns each name in the working folder, and what's there.
 pub fn listing() -> Map<Text, Entry> { Map.of(io.list_names("."), name => (name, entry_at(name))) }
 
 fn entry_at(name: Str) -> Entry {
   path: Path = "./{name}"
-  if file_details.metadata(path, follow: false)?.kind != :link { return :file(io.read(path)) }
-  :link(file_details.link_target(path).utf8_lossy())
+  match file_details.metadata(path, follow: false)?.kind {
+    some(:link) => :link(file_details.link_target(path).utf8_lossy())
+    some(:folder) => :folder
+    else => :file(io.read(path))
+  }
 }
 
 // Returns the name at the end of any links, which may be free. It's none for a loop.

@@ -484,7 +484,7 @@ test "whatever is done during a slow save, only what was last saved is replaced"
   in_empty_folder(() => {
     write_file("other", "a backup")
     run = if begins_linked { begin_linked() } else { begin() }
-    last_saved = read_file_bytes("g") else panic("it wasn't saved")
+    last_saved = main_host().run_function(() => io.read("g"))
     var before = Map<Text, shell.Entry>()
     run.during_slow_save(() => {
       for command in commands { command.run() }

@@ -25,7 +25,8 @@ pub fn SaveFile.open(path: Path, max_bytes: Size) -> SaveFile {
 // For any other file, this fails with :busy, :exists or :changed.
 pub fn SaveFile.save(edit self, contents: [u8]) {
   target = @target()
-  overwrite: Overwrite = if @reclaim(target) { :writable } else { :nothing }
+  has_file = @reclaim(target)
+  overwrite: Overwrite = if has_file { :writable } else { :nothing }
   name = target.name() else fail io.error(target, :is_folder)
 
   // The name leaves out a final slash, and "g/" could never open a file that was saved as g.
@@ -40,7 +41,16 @@ pub fn SaveFile.save(edit self, contents: [u8]) {
     :failed(reason) => fail io.error(target, reason)
   }
 
-  fill_and_publish(draft, contents) catch e {
+  {
+    fill(draft, contents)
+
+    // That waited for the disk, so look again, as near to the rename as can be.
+    if @target().display() != target.display() or @reclaim(target) != has_file {
+      fail io.error(target, :changed)
+    }
+
+    publish(draft)
+  } catch e {
     // A rename that's reported as failed may still have happened.
     if not is_at(draft, target) {
       _ = Disk.unlink(draft.handle)  // If this fails too, the next save removes it.
@@ -82,10 +92,13 @@ fn SaveFile.check_contents(self, file: io.File) {
   if file.size() != ours.size or file.read_all(ours.size) != ours { fail file.error(:changed) }
 }
 
-fn fill_and_publish(draft: io.File, contents: [u8]) {
+fn fill(draft: io.File, contents: [u8]) {
   draft.lock(wait: 0s)
   draft.add(contents)
   draft.sync()
+}
+
+fn publish(draft: io.File) {
   match Disk.publish(draft.handle, even_if_canceled: true, stays_open: true) {
     :done => {}
     :failed(reason) => fail draft.error(reason)

@@ -180,11 +180,14 @@ test "q tries a failed save once more" with scenarios {
   })
 }
 
-test "Ctrl-C gives no message about a failed save" with scenarios {
+test "a signal doesn't try a failed save again, and gives no message" with scenarios {
   in_empty_folder(() => {
     run = begin_unsaved()
-    run.press(ctrl_c)
-    expect run.process.exit_code() == 130 and run.last_words() == ""
+    before = read_file_bytes("b/g")
+    if each(false, true) { rename("b", "a") }
+    run.process.signal(each(:hup, :term, :int, :quit))
+    expect run.process.wait_for_exit(10s) is not none and run.last_words() == ""
+    expect (read_file_bytes("a/g") else read_file_bytes("b/g")) == before
   })
 }
 
@@ -500,5 +503,45 @@ test "whatever is done during a slow save, only what was last saved is replaced"
         expect after.get(file.name) == before.get(file.name)
       }
     }
+  })
+}
+
+test "q and Ctrl-C report a save that's been cut short, and leave it" with scenarios {
+  in_empty_folder(() => {
+    (key, exit_code) = each(("q", 1), (ctrl_c, 130))
+    run = begin()
+    run.press(win)
+    whole = read_file_bytes("g") else panic("it wasn't saved")
+    meanwhile(() => overwrite("g", whole[..100]))
+    expect run.leave(key) == (exit_code, g_has_changed)
+    expect read_file_bytes("g") == copy whole[..100]
+  })
+}
+
+test "a save that's removed after the last change stays removed" with scenarios {
+  in_empty_folder(() => {
+    (key, exit_code) = each(("q", 0), (ctrl_c, 130))
+    run = begin()
+    run.press(win)
+    meanwhile(() => io.remove("g"))
+    expect run.leave(key) == (exit_code, "") and read_file_bytes("g") is none
+  })
+}
+
+test "Ctrl-C tries a failed save once more, and says so if that fails" with scenarios {
+  in_empty_folder(() => {
+    make_folder("a")
+    first = Run("--seed 7 --save a/g")
+    rename("a", "b")
+    first.press(win)
+    expect first.warns()
+    rename("b", "a")
+    expect first.leave(ctrl_c) == (130, "")
+
+    second = Run("--save a/g")
+    expect second.shows("Puzzle 1 of 12, 1 solved")
+    rename("a", "b")
+    expect second.leave("n{ctrl_c}") == (130, "starting-row: can't use a/g: no such file or folder")
+    expect has_one_win("--save b/g")
   })
 }

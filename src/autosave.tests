@@ -545,3 +545,36 @@ test "Ctrl-C tries a failed save once more, and says so if that fails" with scen
     expect has_one_win("--save b/g")
   })
 }
+
+test "leaving is silent just when the game comes back, or has been removed" (
+  begins_linked: Bool,
+  is_ctrl_c: Bool,
+  before_change: List<Command>,
+  after_change: List<Command>,
+) with scenarios {
+  in_empty_folder(() => {
+    write_file("other", "a backup")
+    run = if begins_linked { begin_linked() } else { begin() }
+    var last_saved = main_host().run_function(() => io.read("g"))
+    for command in before_change { meanwhile(() => command.run()) }
+    run.press("n")
+    was_saved = not run.warns()
+    if was_saved { last_saved = main_host().run_function(() => io.read("g")) }
+    for command in after_change { meanwhile(() => command.run()) }
+
+    before = main_host().run_function(() => listing())
+    is_missing = follow(before, "g") is some(free) and not before.has(free)
+    is_ours = follow(before, "g") is some(name) and before.get(name) == :file(last_saved)
+    (exit_code, words) = run.leave(if is_ctrl_c { ctrl_c } else { "q" })
+    after = main_host().run_function(() => listing())
+    if is_missing or is_ours {
+      expect words == "" and exit_code == (if is_ctrl_c { 130 } else { 0 })
+      if was_saved { expect after == before }
+      if is_ours or not was_saved { expect come_back().shows("Puzzle 2 of 12") }
+    } else {
+      [line] = (words else "").lines() else panic("it didn't print one line")
+      expect line.starts_with("starting-row: can't use g: ")
+      expect exit_code == (if is_ctrl_c { 130 } else { 1 }) and after == before
+    }
+  })
+}

@@ -2,6 +2,8 @@
 
 ## Open questions
 - Should `--target` accept a target that's easier than its level? The ticket names the level's rule, generations and locks, but not its fewest flips, which are part of rule 7. For now the rule stands, so `--target 1:101010` is a usage error, since one flip would solve it. No target that the game deals is refused.
+- Does moving a save away count as removing it, in rule 20? For now it does. If FILE leads to nothing and no warning shows, as after `mv g k` or moving its folder, q writes and prints nothing, and the game is in the moved file.
+- Should q write a removed file again while "NOT SAVED" shows? For now it always does, since removing another file is how I let the game save again. So removing the file only starts me over if no warning shows.
 
 ## Rules that must always hold
 1. Every puzzle can be solved without changing a locked cell.
@@ -23,6 +25,7 @@
 17. A game begun with `--target` never reads or changes a saved game.
 18. Without `--target`, each seed deals what it always has, and a game that an earlier version saved carries on.
 19. A running game never overwrites anything that I've put in its save's place.
+20. If q or Ctrl-C prints nothing, the same FILE brings back the game that I left, unless I removed it after my last change.
 
 ## Other rules
 - Any puzzle can be played at any time, and each keeps its progress. After the last comes the first.
@@ -43,7 +46,7 @@
 - While the terminal is too small, the game's only key is q, and a question waits.
 - A highlight comes back fully spread, and a question doesn't come back.
 - Only a change to what comes back is saved, or tries a failed save again. A spreading fan, a question and a key that does nothing aren't such changes.
-- Only q tries a failed save once more. Ctrl-C and signals end the program with no message.
+- A signal, even SIGINT, ends the program with no last try, no check and no message.
 - The file has a checksum, so an edit makes it damaged even if the rules would allow the result. So does a count of more than 2^62 flips, which no play can reach.
 - A game whose file can be read but not written carries on, and shows "NOT SAVED" at its first change.
 - A kill in the middle of saving can leave a hidden draft beside the file. The next save removes it.

@@ -86,9 +86,17 @@ pub fn keep(app: App) -> Bool {
   not Autosave.is_unsaved()
 }
 
-pub fn retry_failed_save() {
-  if not Autosave.is_unsaved() { return }
-  save_latest() catch e { fail Refusal.unusable(e.reason) }
+// Tries a failed save once more, or else checks the file. Nothing can be saved after this.
+pub fn finish() {
+  {
+    if Autosave.is_unsaved() {
+      save_latest()
+    } else if Autosave.lend_file() is some((file, _)) {
+      file.check_not_replaced()
+    }
+  } catch e {
+    fail Refusal.unusable(e.reason)
+  }
 }
 
 fn save_latest() {

@@ -38,8 +38,15 @@ Options is cli.Cli { save as "--save FILE", target as "--target N:ROW" }
 // How long the program has to finish after a signal such as SIGTERM.
 const time_to_stop = 5s
 
+table Ending  | exit_code: u8 {
+  quit        | 0
+  ctrl_c      | 130  // as a shell reports it
+  signal      | 130  // The program exits by the signal instead.
+  no_terminal | 1
+}
+
 // Takes over the terminal, runs the view until it ends, and then puts the terminal back.
-fn run_on_screen(edit app: App) -> ui.Ending {
+fn run_on_screen(edit app: App) -> Ending {
   (ending, received) = terminal.full_screen(time_to_stop, screen => with ScreenIo = screen.io() {
     options = ui.Options { uses_mouse: false }
     ui.run(edit app, options, (edit draft, edit provider) => with ui.View = edit provider {
@@ -49,31 +56,35 @@ fn run_on_screen(edit app: App) -> ui.Ending {
 
   // If a signal stopped the program, it exits by that signal once main has returned.
   if received is some(signal) { Signals.exit_with_signal(signal) }
-  ending
+  match ending {
+    :quit => :quit
+    :interrupted => if received is none { :ctrl_c } else { :signal }
+  }
 }
 
-fn play(take app: App) -> u8 {
-  ending = run_on_screen(edit app) catch e {
-    return io.report(1, "starting-row: can't use the terminal: {e}")
-  }
-
-  match ending {
-    :quit => 0
-    :interrupted => 130  // as a shell reports Ctrl-C
+fn play(take app: App) -> Ending {
+  run_on_screen(edit app) catch e {
+    _ = io.report(1, "starting-row: can't use the terminal: {e}")
+    :no_terminal
   }
 }
 
 fn play_saved(path: Path, seed: Int?) -> u8 {
   (app, saver) = autosave.open(path, seed)
   with Autosave = take saver {
-    exit_code = play(app)
-    if exit_code == 0 { autosave.retry_failed_save() }
-    exit_code
+    ending = play(app)
+    match ending {
+      :quit => autosave.finish()
+      :ctrl_c => autosave.finish() catch e { _ = report(path, e) }  // It keeps its own exit code.
+      :signal | :no_terminal => {}
+    }
+
+    ending.exit_code
   }
 }
 
 fn play_throwaway(take app: App) -> u8 {
-  with Autosave = Saver.throwaway() { play(app) }
+  with Autosave = Saver.throwaway() { play(app).exit_code }
 }
 
 fn play_target(text: Str, seed: Int?) -> u8 {

@@ -63,6 +63,12 @@ pub fn SaveFile.save(edit self, contents: [u8]) {
   io.sync_parent(target)
 }
 
+// Fails if the path leads to anything but what this copy last saved or opened. It may lead to
+// nothing, since removing the file is how a player starts over.
+pub fn SaveFile.check_not_replaced(self) {
+  if io.stat(@path) is not none { @check_contents(file_details.open_regular_file(@path)) }
+}
+
 // Returns where the path leads at this moment. There needn't be a file there.
 fn SaveFile.target(self) -> Path {
   file_details.resolve_link(@path) catch e {

@@ -135,6 +135,14 @@ fn move_the_save_behind_a_link(program: Setting) {
   run.expect_exit(1)
 }
 
+fn cut_the_save_short(program: Setting) {
+  var run = start("{program} --seed 7 --save cut", until: "Puzzle 1 of 12")
+  io.open_to_write("cut").resize(100)
+  run.press("\x03", until: "starting-row: can't use cut: ")
+  run.expect_exit(130)
+  if io.read("cut").size != 100 { panic("it was overwritten") }
+}
+
 // No target has more solutions for the choice of locks to look through than puzzle 11's empty one.
 fn play_named_targets(program: Setting) {
   var run = start("{program} --target 11:0000000000000000", until: "Puzzle 11 of 12, 0 solved")
@@ -149,5 +157,6 @@ fn main() {
   suspend_kill_and_hang_up(program)
   move_the_folder(program)
   move_the_save_behind_a_link(program)
+  cut_the_save_short(program)
   play_named_targets(program)
 }

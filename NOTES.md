@@ -1,7 +1,6 @@
 # Notes
 
 ## Open questions
-- Should `--target` accept a target that's easier than its level? The ticket names the level's rule, generations and locks, but not its fewest flips, which are part of rule 7. For now the rule stands, so `--target 1:101010` is a usage error, since one flip would solve it. No target that the game deals is refused.
 - Does moving a save away count as removing it, in rule 20? For now it does. If FILE leads to nothing and no warning shows, as after `mv g k` or moving its folder, q writes and prints nothing, and the game is in the moved file.
 - Should q write a removed file again while "NOT SAVED" shows? For now it always does, since removing another file is how I let the game save again. So removing the file only starts me over if no warning shows.
 
@@ -43,6 +42,7 @@
 - While a question shows, q and Ctrl-C still quit, and Ctrl-Z suspends and keeps the question. Any other key but y only takes it away. With no question, y does nothing.
 - Pasted text doesn't answer a question, and nor does a key that the terminal library can't name, such as the keypad's 5 with Num Lock off.
 - Esc followed within 50 ms by another key is read as that key with Alt, so the two together only take a question away.
+- An arrow that a slow connection splits is read as separate keys.
 - While the terminal is too small, the game's only key is q, and a question waits.
 - A highlight comes back fully spread, and a question doesn't come back.
 - Only a change to what comes back is saved, or tries a failed save again. A spreading fan, a question and a key that does nothing aren't such changes.
@@ -50,7 +50,6 @@
 - The file has a checksum, so an edit makes it damaged even if the rules would allow the result. So does a count of more than 2^62 flips, which no play can reach.
 - A game whose file can be read but not written carries on, and shows "NOT SAVED" at its first change.
 - A kill in the middle of saving can leave a hidden draft beside the file. The next save removes it.
-- If the file is removed during play, the next change writes it again.
 - A save also fails if its file is moved or removed while it waits for the disk.
 - Only the bytes say whose a file is. So an exact copy of the latest save is saved over, and an older save of the same game isn't.
 - If FILE is a symbolic link, the file that it leads to is in use under either name. A folder, a pipe or a device can't be used.

@@ -31,7 +31,25 @@ The game saves itself at each change, and carries on where you left it, however 
 - `--seed N` alone is a throwaway game. It reads and writes no file.
 - With `--seed N` and `--save FILE`, a new game is dealt from that seed. An existing game carries on if it began from that seed, and is otherwise refused.
 - A file is also refused if another copy is using it, if it's damaged or can't be read, or if a new game can't be written there. One line says why, the exit code is 1, and the file is left as it was.
-- If a save fails, the game goes on with a red "NOT SAVED" in the header, until a later change is saved. Pressing q then tries once more, and if that fails, says why and exits with 1.
+- If a save fails, the game goes on with a red "NOT SAVED" in the header, until a later save works.
+
+### If you move or replace it during play
+Each save goes to wherever FILE leads at that moment, and a link stays a link. That goes for `.starting-row` too.
+
+- If the file there holds exactly what this game last saved or opened, and no other copy has it, the game is saved there.
+- If there's no file there, it's written again.
+- Anything else is left as it is, however it got there, even your own save cut short. The header shows "NOT SAVED" until a later save works. Removing the other file lets the game save again, at your next change or when you leave.
+
+There are three limits:
+
+- The game looks at the file, and then replaces it. A copy or a link that lands in the very instant between the two can be lost. So can what a program writes later to a file that it opened before the save.
+- The game only looks when it saves. So if you swap its file for an exact copy, as a move to another disk does, a second game can open that before your next change. The second then has the file, and the first shows "NOT SAVED".
+- Hard links part at the first save, and the other name keeps the older game.
+
+### When you leave
+If "NOT SAVED" shows, q and Ctrl-C try the save once more. Otherwise they check that FILE doesn't lead to anything but what the game last saved or opened. If either fails, they print `starting-row: can't use FILE: REASON`, and leave any other file as it is. q then exits with 1. Ctrl-C always exits with 130.
+
+A file that you removed or moved away after your last change was saved stays gone, and nothing is printed.
 
 ## Playing a target that you name
 `--target N:ROW` plays a target again, or one from a friend. N is a puzzle's number, from 1 to 12. ROW is the target, written from the left, with 1 for on and 0 for off.
@@ -89,7 +107,9 @@ The game saves itself at each change, and carries on where you left it, however 
 - That a change is saved before it's shown, and that a kill, a power cut or a failing disk during a save leaves the game from just before it or just after. These run on a simulated machine.
 - That two copies never play from one file, even if they start together, and that a refused file is unchanged.
 - That a file that's cut short, added to or changed in any one bit is refused as damaged.
+- That a save goes where FILE leads, and replaces nothing but what was last saved. Generated copies, moves, links, removals and edits are made between saves and during a slow one.
+- That q and Ctrl-C print nothing just when the game comes back or you've removed it, after the same kinds of commands, and that a signal makes no last try.
 - Which file is used, each refusal's message, and "NOT SAVED".
 - That one seed's twelve puzzles, and one file that an earlier version saved, are as they were.
 - How `--target` is read, each of its errors, that its locks vary and a seed repeats them, and that it leaves HOME as it was. Which targets are refused, and why, is compared with a plain version on some of the smaller levels.
-- A script solves the largest puzzle in the built program, and answers both questions. It also suspends, kills and resumes a game, moves its folder away, and solves the named target that has the most solutions.
+- A script solves the largest puzzle in the built program, and answers both questions. It also suspends, kills and resumes a game, moves its folder away, moves its file behind a link, cuts it short, and solves the named target that has the most solutions.

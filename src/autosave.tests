@@ -1,5 +1,6 @@
 // These tests run copies of the real main on a simulated machine, each on a terminal of its own.
 import file_details
+import sim
 import server/scenarios {
   becomes_true, main_host, read_file_bytes, run_command, set_disk_fault, start_command, wait,
   write_file,
@@ -484,6 +485,7 @@ test "whatever is done during a slow save, only what was last saved is replaced"
   begins_linked: Bool,
   commands: List<Command>,
 ) with scenarios {
+  sim.set_max_delay(0ms)  // Otherwise hundreds of commands would outlast the save.
   in_empty_folder(() => {
     write_file("other", "a backup")
     run = if begins_linked { begin_linked() } else { begin() }

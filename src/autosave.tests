@@ -481,6 +481,22 @@ test "a backup that's copied over the save during a slow save stays" with scenar
   })
 }
 
+test "a slow save doesn't land in a folder that's been swapped for a copy" with scenarios {
+  in_empty_folder(() => {
+    make_folder("a")
+    run = Run("--seed 7 --save a/g")
+    run.during_slow_save(() => {
+      io.rename("a", "b", durable: false)
+      io.make_folders("a", durable: false)
+      cp("b/g", "a/g")
+      overwrite("b/g", "a backup")
+    })
+
+    expect read_file_bytes("b/g") == copy "a backup".bytes and run.warns()
+    expect run.leave("q") == (0, "") and Run("--save a/g").shows("Puzzle 2 of 12")
+  })
+}
+
 test "whatever is done during a slow save, only what was last saved is replaced" (
   begins_linked: Bool,
   commands: List<Command>,

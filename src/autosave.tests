@@ -6,7 +6,7 @@ import server/scenarios {
   write_file,
 }
 import ./running { Run, in_empty_folder, make_folder, names_at_home }
-import ./shell { Command, Name, cp, follow, listing, ln, overwrite }
+import ./shell { Command, FolderCommand, Name, cp, follow, listing, ln, overwrite, saves_by_folder }
 
 const right = "\x1b[C"
 const ctrl_c = "\x03"
@@ -521,6 +521,37 @@ test "whatever is done during a slow save, only what was last saved is replaced"
         expect after.get(file.name) == before.get(file.name)
       }
     }
+  })
+}
+
+test "whatever is done to folders during a slow save, it goes where FILE leads, or warns" (
+  begins_linked: Bool,
+  begins_removed: Bool,
+  commands: List<FolderCommand>,
+) with scenarios {
+  sim.set_max_delay(0ms)  // Otherwise hundreds of commands would outlast the save.
+  in_empty_folder(() => {
+    make_folder(if begins_linked { "k" } else { "g" })
+    if begins_linked { meanwhile(() => ln("k", "g")) }
+    run = Run("--seed 7 --save g/save")
+    last_saved = main_host().run_function(() => io.read("g/save"))
+    if begins_removed { meanwhile(() => io.remove("g/save")) }
+    var expected = Map<Text, List<u8>>()
+    run.during_slow_save(() => {
+      for command in commands { command.run() }
+      expected = saves_by_folder()
+    })
+
+    after = main_host().run_function(() => saves_by_folder())
+    if not run.warns() {
+      folder = follow(main_host().run_function(() => listing()), "g") else panic("g is a loop")
+      expect not expected.has(folder) or expected.get(folder) == last_saved
+      expect after.has(folder) and after.get(folder) != last_saved
+      expected[folder] = after[folder]
+    }
+
+    expect after == expected
+    if commands.is_empty() { expect not run.warns() }
   })
 }
 

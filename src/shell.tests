@@ -53,6 +53,58 @@ pub fn Command.run(self) {
   } catch io.Error { reason: :missing | :invalid, .. } {}
 }
 
+// Here the names are folders, or links to them, and each may hold a file named save.
+pub type FolderCommand =
+  | cp(Name, Name)
+  | mv(Name, Name)
+  | ln(Name, Name)
+  | swap_for_copy(Name, aside: Name)
+  | mkdir(Name)
+  | rm(Name)
+  | rm_save(Name)
+  | spoil_save(Name)
+
+pub fn Name.save_path(self) -> Path { "{@path()}/save" }
+
+// As with a Command, one that makes no sense does nothing. A write through a loop is :denied.
+pub fn FolderCommand.run(self) {
+  {
+    match self {
+      :cp(from, to) => copy_folder(from, to)
+      :mv(from, to) => io.rename(from.path(), to.path(), durable: false)
+      :ln(target, at) => ln(target.path(), at.path())
+      :swap_for_copy(name, aside) => {
+        io.rename(name.path(), aside.path(), durable: false)
+        copy_folder(aside, name)
+      }
+      :mkdir(name) => io.make_folders(name.path(), durable: false)
+      :rm(name) => io.remove_tree(name.path(), durable: false)
+      :rm_save(name) => io.remove(name.save_path(), durable: false)
+      :spoil_save(name) => overwrite(name.save_path(), "a backup")
+    }
+  } catch io.Error {
+    reason: :missing | :invalid | :exists | :denied | :not_empty | :is_folder | :not_folder,
+    ..,
+  } {}
+}
+
+fn copy_folder(from: Name, to: Name) {
+  io.make_folders(to.path(), durable: false)
+  cp(from.save_path(), to.save_path())
+}
+
+// Returns what each folder's save holds. Links to folders are left out.
+pub fn saves_by_folder() -> Map<Text, List<u8>> {
+  var saves = Map<Text, List<u8>>()
+  for folder in Name.all {
+    if listing().get(folder.name) is some(:folder) and io.exists(folder.save_path()) {
+      saves[folder.name] = io.read(folder.save_path())
+    }
+  }
+
+  saves
+}
+
 pub type Entry = file(List<u8>) | link(Text) | folder
 
 // Returns each name in the working folder, and what's there.

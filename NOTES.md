@@ -50,7 +50,7 @@
 - The file has a checksum, so an edit makes it damaged even if the rules would allow the result. So does a count of more than 2^62 flips, which no play can reach.
 - A game whose file can be read but not written carries on, and shows "NOT SAVED" at its first change.
 - A kill in the middle of saving can leave a hidden draft beside the file. The next save removes it.
-- A save also fails if its file is moved or removed while it waits for the disk.
+- A save also fails if its file is moved or removed, or its folder is swapped for another, while it waits for the disk.
 - Only the bytes say whose a file is. So an exact copy of the latest save is saved over, and an older save of the same game isn't.
 - If FILE is a symbolic link, the file that it leads to is in use under either name. A folder, a pipe or a device can't be used.
 - Having no terminal is reported before anything about HOME or the file.

@@ -107,7 +107,7 @@ A file that you removed or moved away after your last change was saved stays gon
 - That a change is saved before it's shown, and that a kill, a power cut or a failing disk during a save leaves the game from just before it or just after. These run on a simulated machine.
 - That two copies never play from one file, even if they start together, and that a refused file is unchanged.
 - That a file that's cut short, added to or changed in any one bit is refused as damaged.
-- That a save goes where FILE leads, and replaces nothing but what was last saved. Generated copies, moves, links, removals and edits are made between saves and during a slow one.
+- That a save goes where FILE leads, and replaces nothing but what was last saved. Generated copies, moves, links, removals and edits are made between saves and during a slow one. During a slow one, they're made to folders too.
 - That q and Ctrl-C print nothing just when the game comes back or you've removed it, after the same kinds of commands, and that a signal makes no last try.
 - Which file is used, each refusal's message, and "NOT SAVED".
 - That one seed's twelve puzzles, and one file that an earlier version saved, are as they were.

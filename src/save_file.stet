@@ -31,12 +31,8 @@ pub fn SaveFile.save(edit self, contents: [u8]) {
 
   // The name leaves out a final slash, and "g/" could never open a file that was saved as g.
   if target.display().ends_with("/") { fail io.error(target, :missing) }
-  folder = match Disk.open_to_change(:path(target)) {
-    :ok(handle) => handle
-    :failed(reason) => fail io.error(target, reason)
-  }
-
-  draft = match Disk.draft(folder, name.bytes, overwrite, none) {
+  folder = open_folder_of(target)
+  draft = match Disk.draft(folder.handle, name.bytes, overwrite, none) {
     :ok(handle) => io.File.of(handle, target.display())
     :failed(reason) => fail io.error(target, reason)
   }
@@ -44,11 +40,11 @@ pub fn SaveFile.save(edit self, contents: [u8]) {
   {
     fill(draft, contents)
 
-    // That waited for the disk, so look again, as near to the rename as can be.
-    if @target().display() != target.display() or @reclaim(target) != has_file {
-      fail io.error(target, :changed)
-    }
-
+    // That waited for the disk, so look again, as near to the rename as can be. The draft stays in
+    // its folder, even if another folder has taken that one's name.
+    is_same_place = @target().display() == target.display()
+      and open_folder_of(target).stat().is_same_file(folder.stat())
+    if not is_same_place or @reclaim(target) != has_file { fail io.error(target, :changed) }
     publish(draft)
   } catch e {
     // A rename that's reported as failed may still have happened.
@@ -96,6 +92,13 @@ fn SaveFile.reclaim(edit self, target: Path) -> Bool {
 fn SaveFile.check_contents(self, file: io.File) {
   ours = @contents else fail file.error(:exists)
   if file.size() != ours.size or file.read_all(ours.size) != ours { fail file.error(:changed) }
+}
+
+fn open_folder_of(path: Path) -> io.File {
+  match Disk.open_to_change(:path(path)) {
+    :ok(handle) => io.File.of(handle, path.display())
+    :failed(reason) => fail io.error(path, reason)
+  }
 }
 
 fn fill(draft: io.File, contents: [u8]) {

@@ -21,7 +21,7 @@ to 16 cells, 7 generations and 4 locked cells.
 | y | Say yes to r or d, which ask first once you've flipped a cell. Another key keeps the puzzle |
 | q | Quit |
 
-A capital does the same as its small letter.
+A capital does the same as its small letter. An arrow that a slow connection splits is read as separate keys.
 
 ## Your saved game
 The game saves itself at each change, and carries on where you left it, however it ended. All twelve puzzles come back, and so do the deals still to come. Leaving turns a question down.
@@ -47,9 +47,9 @@ There are three limits:
 - Hard links part at the first save, and the other name keeps the older game.
 
 ### When you leave
-If "NOT SAVED" shows, q and Ctrl-C try the save once more. Otherwise they check that FILE doesn't lead to anything but what the game last saved or opened. If either fails, they print `starting-row: can't use FILE: REASON`, and leave any other file as it is. q then exits with 1. Ctrl-C always exits with 130.
+If "NOT SAVED" shows, q and Ctrl-C try the save once more, which writes a missing file again. Otherwise they check that FILE doesn't lead to anything but what the game last saved or opened. If either fails, they print `starting-row: can't use FILE: REASON`, and leave any other file as it is. q then exits with 1. Ctrl-C always exits with 130.
 
-A file that you removed or moved away after your last change was saved stays gone, and nothing is printed.
+A file that you removed after your last change was saved stays gone, and nothing is printed. Moving it away counts as removing it.
 
 ## Playing a target that you name
 `--target N:ROW` plays a target again, or one from a friend. N is a puzzle's number, from 1 to 12. ROW is the target, written from the left, with 1 for on and 0 for off.

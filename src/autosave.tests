@@ -2,15 +2,11 @@
 import file_details
 import sim
 import server/scenarios {
-  becomes_true, main_host, read_file_bytes, run_command, set_disk_fault, start_command, wait,
-  write_file,
+  becomes_true, read_file_bytes, run_command, set_disk_fault, start_command, wait, write_file,
 }
-import ./running { Run, in_empty_folder, make_folder, names_at_home }
+import ./keys { ctrl_c, right, solved_in_two, win }
+import ./running { Run, in_empty_folder, make_folder, meanwhile, names_at_home }
 import ./shell { Command, FolderCommand, Name, cp, follow, listing, ln, overwrite, saves_by_folder }
-
-const right = "\x1b[C"
-const ctrl_c = "\x03"
-const solved_in_two = "Solved in 2 flips with 2 hints. Press n for the next puzzle."
 
 fn begin() -> Run { Run("--seed 7 --save g") }
 
@@ -30,7 +26,7 @@ test "the row, the cursor, a hint and the counts come back" with scenarios {
   in_empty_folder(() => {
     first = begin()
     first.press("h h")
-    first.quit()
+    expect first.leave("q") == (0, "")
     second = come_back()
     expect second.starting_row() == "..#..." and second.target() == ".#..#."
     expect second.board().cursor == "...#.."
@@ -43,8 +39,8 @@ test "the row, the cursor, a hint and the counts come back" with scenarios {
 test "kill -9 loses nothing that was on the screen, in any puzzle" with scenarios {
   in_empty_folder(() => {
     first = begin()
-    first.press("h h ph ")
-    first.kill()
+    first.press("{win}ph ")
+    first.stop_by(:kill)
     second = come_back()
     expect second.shows("Puzzle 12 of 12, 1 solved")
     expect second.starting_row() == "#.##.....#...#.."
@@ -62,16 +58,15 @@ test "the deals go on as in an unbroken run, and another seed is refused" with s
     first = begin()
     first.press("d")
     expect first.target() == "#..#.#"
-    first.quit()
+    expect first.leave("q") == (0, "")
     second = come_back()
     second.press("d")
     expect second.target() == ".#.##."
-    second.press(ctrl_c)
-    expect second.process.exit_code() == 130
+    expect second.leave(ctrl_c) == (130, "")
     third = begin()
     third.press("d")
     expect third.target() == "#.##.#"
-    third.quit()
+    expect third.leave("q") == (0, "")
     expect refusal("--seed 8 --save g")
       == "starting-row: g holds a game that didn't begin from seed 8"
   })
@@ -82,7 +77,7 @@ test "leaving turns a question down, and a yes is saved" with scenarios {
     first = begin()
     first.press("h d")
     expect first.shows("Deal a new puzzle?")
-    first.quit()
+    expect first.leave("q") == (0, "")
     second = come_back()
     expect not second.shows("Press y")
     second.press("y")
@@ -90,7 +85,7 @@ test "leaving turns a question down, and a yes is saved" with scenarios {
     second.press("r")
     expect second.shows("Restart this puzzle?")
     second.press("y")
-    second.quit()
+    expect second.leave("q") == (0, "")
     third = come_back()
     expect third.starting_row() == "......" and third.target() == ".#..#."
     expect third.board().cursor == "#....."
@@ -102,8 +97,8 @@ test "a file is in use until its game ends, and doesn't block another" with scen
     first = begin()
     expect refusal("--save g") == "starting-row: g is in use by another game"
     expect refusal("--seed 8 --save g") == "starting-row: g is in use by another game"
-    Run("--save other").quit()
-    first.kill()
+    expect Run("--save other").leave("q") == (0, "")
+    first.stop_by(:kill)
     second = come_back()
     expect second.shows("Puzzle 1 of 12") and second.target() == ".#..#."
   })
@@ -111,7 +106,7 @@ test "a file is in use until its game ends, and doesn't block another" with scen
 
 test "a damaged file is refused, whatever the seed" with scenarios {
   in_empty_folder(() => {
-    begin().quit()
+    expect begin().leave("q") == (0, "")
     whole = read_file_bytes("g") else panic("it wasn't saved")
     too_long = whole + List.filled(save_format.max_bytes, u8(0))
     damaged: List<List<u8>> = [whole[..whole.size / 2], [], "hello".bytes, too_long]
@@ -127,23 +122,19 @@ test "a missing folder isn't made, and a file that can't be read isn't replaced"
   in_empty_folder(() => {
     expect refusal("--save missing/g")
       == "starting-row: can't use missing/g: no such file or folder"
-    expect not main_host().edit_disk(disk => disk.is_folder("missing"))
+    expect not meanwhile(() => io.exists("missing"))
 
-    begin().quit()
-    main_host().run_function(() => file_details.chmod("g", 0o200))
+    expect begin().leave("q") == (0, "")
+    meanwhile(() => file_details.chmod("g", 0o200))
     expect refusal("--save g").starts_with("starting-row: can't use g: ")
   })
 }
-
-fn Run.warns(self) -> Bool { @header().contains("NOT SAVED") }
-
-fn rename(from: Path, to: Path) { main_host().run_function(() => io.rename(from, to)) }
 
 // Starts a game in a/g, moves that folder to b, and asks for a hint, which can't be saved.
 fn begin_unsaved() -> Run {
   make_folder("a")
   run = Run("--seed 7 --save a/g")
-  rename("a", "b")
+  meanwhile(() => io.rename("a", "b"))
   expect not run.warns()
   run.press("h")
   expect run.warns()
@@ -157,26 +148,24 @@ test "a failed save shows a warning until a later one works, and q reports it" w
     red = first.frame().runs()[0].filter(run => run.style.color is :red)
     expect red.map(run => run.text.trim()) == ["NOT SAVED"]
     expect first.shows("Hint: flip cell 3. Your nearest solution is 2 flips away.")
-    rename("b", "a")
+    meanwhile(() => io.rename("b", "a"))
     first.press(" ")
     expect not first.warns()
-    first.quit()
+    expect first.leave("q") == (0, "")
 
     second = Run("--save a/g")
     expect second.starting_row() == "..#..."
-    rename("a", "b")
-    second.press("{right}q")
-    expect second.process.exit_code() == 1
-    expect second.last_words() == "starting-row: can't use a/g: no such file or folder"
+    meanwhile(() => io.rename("a", "b"))
+    expect second.leave("{right}q") == (1, "starting-row: can't use a/g: no such file or folder")
   })
 }
 
 test "q tries a failed save once more" with scenarios {
   in_empty_folder(() => {
     first = begin_unsaved()
-    rename("b", "a")
+    meanwhile(() => io.rename("b", "a"))
     expect refusal("--save a/g") == "starting-row: a/g is in use by another game"
-    first.quit()
+    expect first.leave("q") == (0, "")
     expect Run("--save a/g").shows("Hint: flip cell 3.")
   })
 }
@@ -185,9 +174,9 @@ test "a signal doesn't try a failed save again, and gives no message" with scena
   in_empty_folder(() => {
     run = begin_unsaved()
     before = read_file_bytes("b/g")
-    if each(false, true) { rename("b", "a") }
-    run.process.signal(each(:hup, :term, :int, :quit))
-    expect run.process.wait_for_exit(10s) is not none and run.last_words() == ""
+    if each(false, true) { meanwhile(() => io.rename("b", "a")) }
+    run.stop_by(each(:hup, :term, :int, :quit))
+    expect run.last_words() == ""
     expect (read_file_bytes("a/g") else read_file_bytes("b/g")) == before
   })
 }
@@ -199,7 +188,7 @@ test "a full or failing disk keeps the last game that was saved" with scenarios 
     set_disk_fault(each(:full, :error))
     first.press("h ")
     expect first.warns() and first.shows(solved_in_two)
-    first.kill()
+    first.stop_by(:kill)
     set_disk_fault(:ok)
     expect come_back().starting_row() == "..#..."
   })
@@ -213,7 +202,7 @@ test "a new game is refused only if it leaves no file" with scenarios {
     run = begin()
     expect run.warns()
     set_disk_fault(:ok)
-    run.quit()
+    expect run.leave("q") == (0, "")
   })
 }
 
@@ -222,23 +211,23 @@ test "with no options the game is kept in HOME, and a seed alone is a throwaway"
     make_folder("home")
     throwaway = Run("HOME=home --seed 7")
     throwaway.press("h ")
-    throwaway.quit()
+    expect throwaway.leave("q") == (0, "")
     expect names_at_home().is_empty()
 
     first = Run("HOME=home")
     first.press("nn")
     target = first.target()
-    first.quit()
+    expect first.leave("q") == (0, "")
     expect names_at_home() == [".starting-row"]
     second = Run("HOME=home")
     expect second.shows("Puzzle 3 of 12") and second.target() == target
-    second.quit()
+    expect second.leave("q") == (0, "")
 
     before = read_file_bytes("home/.starting-row")
     another = Run("HOME=home --seed 7")
     expect another.shows("Puzzle 1 of 12") and not another.warns()
     expect another.starting_row() == "......" and another.target() == ".#..#."
-    another.quit()
+    expect another.leave("q") == (0, "")
     expect read_file_bytes("home/.starting-row") == before
   })
 }
@@ -247,8 +236,8 @@ test "HOME is needed only with no options" with scenarios {
   in_empty_folder(() => {
     home = each("", "HOME= ")
     expect refusal(home) == "starting-row: HOME isn't set, so give --save FILE"
-    Run("{home}--seed 7").quit()
-    Run("{home}--save g").quit()
+    expect Run("{home}--seed 7").leave("q") == (0, "")
+    expect Run("{home}--save g").leave("q") == (0, "")
   })
 }
 
@@ -268,11 +257,11 @@ test "a signal or a closed terminal loses nothing, and frees the file" with scen
     seen = first.frame().runs()
     if each(false, true) {
       first.process.close_input()
+      expect first.process.wait_for_exit(10s) is not none
     } else {
-      first.process.signal(each(:hup, :term, :int, :quit, :kill))
+      first.stop_by(each(:hup, :term, :int, :quit, :kill))
     }
 
-    expect first.process.wait_for_exit(10s) is not none
     expect come_back().frame().runs() == seen
   })
 }
@@ -283,7 +272,7 @@ test "a change isn't shown until it's saved" with scenarios {
     set_disk_fault(:slow(2s))
     run.process.type_text("n")
     expect becomes_true(10s, () => run.shows("Puzzle 2 of 12"))
-    run.kill()
+    run.stop_by(:kill)
     set_disk_fault(:ok)
     expect come_back().shows("Puzzle 2 of 12")
   })
@@ -296,18 +285,18 @@ test "whatever stops a save, the game is from just before it or just after" with
     before = first.board()
     simulate(() => first.press(" "))
     was_shown_as_saved = first.board() != before and not first.warns()
-    first.kill()
+    first.stop_by(:kill)
 
     second = come_back()
     if was_shown_as_saved or second.board() != before { expect second.starting_row() == "..#..." }
-    second.press("h h ")
+    second.press(win)
     expect second.shows(solved_in_two) and not second.warns()
   })
 }
 
 test "of two copies that start together, one plays and the other is refused" with scenarios {
   in_empty_folder(() => {
-    if each(false, true) { begin().quit() }
+    if each(false, true) { expect begin().leave("q") == (0, "") }
     copies = simulate(only: [:slow], () => {
       started = tasks.map_index(2, _ => start_command("--seed 7 --save g", has_terminal: true))
       wait(1m)
@@ -320,20 +309,10 @@ test "of two copies that start together, one plays and the other is refused" wit
   })
 }
 
-fn meanwhile(commands: fn() fails io.Error) {
-  main_host().run_function(() => commands() catch e { panic("{e}") })
-}
-
 fn make_backup() {
   run = Run("--seed 8 --save backup")
   run.press("h h h nh h ")
-  run.quit()
-}
-
-// Presses a key that ends the game, and returns the exit code and what was printed.
-fn Run.leave(self, key: Str) -> (Int?, Text?) {
-  @press(key)
-  (@process.exit_code(), @last_words())
+  expect run.leave("q") == (0, "")
 }
 
 const g_has_changed = "starting-row: can't use g: it has changed since it was read"
@@ -350,7 +329,7 @@ test "a backup that's copied over the save stays, with a warning" with scenarios
   })
 }
 
-test "so does a file that's no game" with scenarios {
+test "a file that's no game, written over the save, stays, with a warning" with scenarios {
   in_empty_folder(() => {
     run = begin()
     meanwhile(() => overwrite("g", "hello\n"))
@@ -360,7 +339,7 @@ test "so does a file that's no game" with scenarios {
   })
 }
 
-test "so does a backup that's copied over the save in HOME" with scenarios {
+test "a backup that's copied over the save in HOME stays, with a warning" with scenarios {
   in_empty_folder(() => {
     make_backup()
     run = Run("HOME=.")
@@ -390,28 +369,26 @@ test "the game saves again once its save is put back, or the other file is remov
   })
 }
 
-const win = "h h "
-
 fn begin_linked() -> Run {
-  Run("--seed 7 --save k").quit()
+  expect Run("--seed 7 --save k").leave("q") == (0, "")
   meanwhile(() => ln("k", "g"))
   begin()
 }
 
 fn is_link(path: Path) -> Bool {
-  main_host().run_function(() => file_details.metadata(path, follow: false)?.kind is some(:link))
+  meanwhile(() => file_details.metadata(path, follow: false)?.kind is some(:link))
 }
 
 fn has_one_win(arguments: Str) -> Bool {
   run = Run(arguments)
-  run.quit()
+  expect run.leave("q") == (0, "")
   run.shows("Puzzle 1 of 12, 1 solved")
 }
 
 test "a linked save that's moved is followed, and stays in use" with scenarios {
   in_empty_folder(() => {
     run = begin_linked()
-    rename("k", "k2")
+    meanwhile(() => io.rename("k", "k2"))
     meanwhile(() => ln("k2", "g"))
     run.press(win)
     expect not run.warns()
@@ -422,10 +399,10 @@ test "a linked save that's moved is followed, and stays in use" with scenarios {
   })
 }
 
-test "so is one that takes its link's place" with scenarios {
+test "a linked save that takes its link's place is followed, and stays in use" with scenarios {
   in_empty_folder(() => {
     run = begin_linked()
-    rename("k", "g")
+    meanwhile(() => io.rename("k", "g"))
     run.press(win)
     expect not run.warns() and refusal("--save g") == "starting-row: g is in use by another game"
     expect run.leave("q") == (0, "")
@@ -452,10 +429,10 @@ test "a save that's moved, with a link left in its place, is followed" with scen
   in_empty_folder(() => {
     is_at_home = each(false, true)
     name: Path = if is_at_home { ".starting-row" } else { "g" }
-    Run("--seed 7 --save {name.display()}").quit()
+    expect Run("--seed 7 --save {name.display()}").leave("q") == (0, "")
     arguments = if is_at_home { "HOME=." } else { "--save g" }
     run = Run(arguments)
-    rename(name, "k")
+    meanwhile(() => io.rename(name, "k"))
     meanwhile(() => ln("k", name))
     run.press(win)
     expect not run.warns() and run.leave("q") == (0, "")
@@ -505,14 +482,14 @@ test "whatever is done during a slow save, only what was last saved is replaced"
   in_empty_folder(() => {
     write_file("other", "a backup")
     run = if begins_linked { begin_linked() } else { begin() }
-    last_saved = main_host().run_function(() => io.read("g"))
+    last_saved = meanwhile(() => io.read("g"))
     var before = Map<Text, shell.Entry>()
     run.during_slow_save(() => {
       for command in commands { command.run() }
       before = listing()
     })
 
-    after = main_host().run_function(() => listing())
+    after = meanwhile(() => listing())
     for file in Name.all {
       if not run.warns() and follow(before, "g") == file.name {
         expect not before.has(file.name) or before.get(file.name) == :file(last_saved)
@@ -534,7 +511,7 @@ test "whatever is done to folders during a slow save, it goes where FILE leads, 
     make_folder(if begins_linked { "k" } else { "g" })
     if begins_linked { meanwhile(() => ln("k", "g")) }
     run = Run("--seed 7 --save g/save")
-    last_saved = main_host().run_function(() => io.read("g/save"))
+    last_saved = meanwhile(() => io.read("g/save"))
     if begins_removed { meanwhile(() => io.remove("g/save")) }
     var expected = Map<Text, List<u8>>()
     run.during_slow_save(() => {
@@ -542,9 +519,9 @@ test "whatever is done to folders during a slow save, it goes where FILE leads, 
       expected = saves_by_folder()
     })
 
-    after = main_host().run_function(() => saves_by_folder())
+    after = meanwhile(() => saves_by_folder())
     if not run.warns() {
-      folder = follow(main_host().run_function(() => listing()), "g") else panic("g is a loop")
+      folder = follow(meanwhile(() => listing()), "g") else panic("g is a loop")
       expect not expected.has(folder) or expected.get(folder) == last_saved
       expect after.has(folder) and after.get(folder) != last_saved
       expected[folder] = after[folder]
@@ -581,15 +558,15 @@ test "Ctrl-C tries a failed save once more, and says so if that fails" with scen
   in_empty_folder(() => {
     make_folder("a")
     first = Run("--seed 7 --save a/g")
-    rename("a", "b")
+    meanwhile(() => io.rename("a", "b"))
     first.press(win)
     expect first.warns()
-    rename("b", "a")
+    meanwhile(() => io.rename("b", "a"))
     expect first.leave(ctrl_c) == (130, "")
 
     second = Run("--save a/g")
     expect second.shows("Puzzle 1 of 12, 1 solved")
-    rename("a", "b")
+    meanwhile(() => io.rename("a", "b"))
     expect second.leave("n{ctrl_c}") == (130, "starting-row: can't use a/g: no such file or folder")
     expect has_one_win("--save b/g")
   })
@@ -604,18 +581,18 @@ test "leaving is silent just when the game comes back, or has been removed" (
   in_empty_folder(() => {
     write_file("other", "a backup")
     run = if begins_linked { begin_linked() } else { begin() }
-    var last_saved = main_host().run_function(() => io.read("g"))
+    var last_saved = meanwhile(() => io.read("g"))
     for command in before_change { meanwhile(() => command.run()) }
     run.press("n")
     was_saved = not run.warns()
-    if was_saved { last_saved = main_host().run_function(() => io.read("g")) }
+    if was_saved { last_saved = meanwhile(() => io.read("g")) }
     for command in after_change { meanwhile(() => command.run()) }
 
-    before = main_host().run_function(() => listing())
+    before = meanwhile(() => listing())
     is_missing = follow(before, "g") is some(free) and not before.has(free)
     is_ours = follow(before, "g") is some(name) and before.get(name) == :file(last_saved)
     (exit_code, words) = run.leave(if is_ctrl_c { ctrl_c } else { "q" })
-    after = main_host().run_function(() => listing())
+    after = meanwhile(() => listing())
     if is_missing or is_ours {
       expect words == "" and exit_code == (if is_ctrl_c { 130 } else { 0 })
       if was_saved { expect after == before }

@@ -2,6 +2,7 @@
 import sockets { FakeSignals }
 import system { FakeDisk, FakeEnv, FakeLog, FakeStdin, FakeStdout }
 import unix { FakeTerminal }
+import ./keys { ctrl_c }
 
 with Env = FakeEnv { vars: Map.of_pairs([("HOME", "/here")]) },
   Fs, Disk, FileInfo, FileControl = FakeDisk.new(),
@@ -22,14 +23,14 @@ test "q quits, and the terminal is put back" {
 
 test "Ctrl-C isn't a success" {
   run_as_written()
-  Stdin.after(1s, "\x03")
+  Stdin.after(1s, ctrl_c)
   expect main() == 130
 }
 
 test "Ctrl-C still ends the program while a question shows" {
   run_as_written()
   Stdin.after(1s, " r")
-  Stdin.after(2s, "\x03")
+  Stdin.after(2s, ctrl_c)
   expect main() == 130 and Stdout.out.contains("Restart this puzzle?")
 }
 

@@ -1,9 +1,8 @@
 import server/scenarios { read_file_bytes, run_command, write_file }
+import ./keys { right }
 import ./model { bits, picture }
 import ./rows { all_on }
 import ./running { Run, in_empty_folder, make_folder, names_at_home }
-
-const right = "\x1b[C"
 
 test "a row is written from the left" {
   expect parse("1:100110") == NamedTarget { level: 1, row: bits("#..##.") }
@@ -81,7 +80,7 @@ test "a seed chooses the same locks each time" with scenarios {
     expect opened.locks.count("#") == 4 and first.target() == "#.#.#.#..##..#.."
     first.press("h ".repeat(12))
     expect first.shows("Solved in")
-    first.quit()
+    expect first.leave("q") == (0, "")
 
     second = Run(arguments)
     expect second.board() == opened
@@ -95,7 +94,7 @@ fn play_a_little(home: Str) {
   expect run.shows("Puzzle 1 of 12, 0 solved") and run.target() == "#.##.#"
   run.press("h ")
   expect not run.shows("NOT SAVED")
-  run.quit()
+  expect run.leave("q") == (0, "")
 }
 
 test "a named target is a throwaway game, even beside a saved one" with scenarios {
@@ -106,7 +105,7 @@ test "a named target is a throwaway game, even beside a saved one" with scenario
     saved = Run("HOME=home")
     before = read_file_bytes("home/.starting-row") else panic("it wasn't saved")
     play_a_little("HOME=home ")
-    saved.quit()
+    expect saved.leave("q") == (0, "")
     play_a_little("HOME=home ")
     expect read_file_bytes("home/.starting-row") == before
 

@@ -1,5 +1,6 @@
 // Runs copies of the real main on a simulated machine, and reads their screens back.
 import io
+import unix { SignalKind }
 import extra/tui
 import server/scenarios { HostProcess, becomes_true, main_host, start_command, wait }
 import ./main
@@ -9,6 +10,15 @@ import ./screen { board_area, read_board }
 const leave_full_screen = "\x1b[?1049l"
 
 pub fn in_empty_folder(scene: fn()) { scenarios.run(main.main, autostart: false, scene) }
+
+// Runs `commands` as if on another terminal, and returns their result.
+pub fn meanwhile<R>(commands: fn() -> R fails io.Error) -> R {
+  main_host().run_function(() => commands() catch e { panic("{e}") })
+}
+
+pub fn make_folder(path: Path) { meanwhile(() => io.make_folders(path)) }
+
+pub fn names_at_home() -> List<Text> { meanwhile(() => io.list_names("home")) }
 
 pub data Run { process: HostProcess }
 
@@ -34,6 +44,10 @@ pub fn Run.last_words(self) -> Text? {
 
 pub fn Run.shows(self, text: Str) -> Bool { @frame().text().contains(text) }
 
+pub fn Run.header(self) -> Text { @frame().text().lines()[0] }
+
+pub fn Run.warns(self) -> Bool { @header().contains("NOT SAVED") }
+
 pub fn Run.board(self) -> model.Board { read_board(board_area(@frame())) }
 
 pub fn Run.starting_row(self) -> Text { @board().rows[0].on }
@@ -45,18 +59,13 @@ pub fn Run.press(self, keys: Str) {
   wait(1s)
 }
 
-pub fn Run.quit(self) {
-  @process.type_text("q")
-  expect @process.wait_for_exit(5s) == 0
+// Presses keys that end the game, and returns the exit code and what was printed.
+pub fn Run.leave(self, keys: Str) -> (Int?, Text?) {
+  @press(keys)
+  (@process.exit_code(), @last_words())
 }
 
-pub fn Run.kill(self) {
-  @process.signal(:kill)
+pub fn Run.stop_by(self, signal: SignalKind) {
+  @process.signal(signal)
   expect @process.wait_for_exit(5s) is not none
 }
-
-pub fn Run.header(self) -> Text { @frame().text().lines()[0] }
-
-pub fn make_folder(path: Path) { main_host().run_function(() => io.make_folders(path)) }
-
-pub fn names_at_home() -> List<Text> { main_host().run_function(() => io.list_names("home")) }

@@ -1,16 +1,12 @@
 // A Session runs the view with no terminal.
 import ./hints { Hint, hint_for }
+import ./keys { escape, left, right, solved_in_two }
 import ./levels { Level, difficulty_of }
 import ./model
 import ./screen { board_area, read_board, read_highlight }
 
-const left = "\x1b[D"
-const right = "\x1b[C"
-const escape = "\x1b"
-
 const restart_question = "Restart this puzzle? Press y to restart, or another key to keep it."
 const deal_question = "Deal a new puzzle? Press y to deal, or another key to keep this one."
-const solved_in_two = "Solved in 2 flips with 2 hints. Press n for the next puzzle."
 
 type Player { app: App, session: ui.Session }
 
@@ -254,8 +250,8 @@ fn Pair.press(edit self, key: Str) {
 
 fn Pair.play(edit self, key: Str) {
   match key {
-    view.left => @game().move_by(-1)
-    view.right => @game().move_by(1)
+    keys.left => @game().move_by(-1)
+    keys.right => @game().move_by(1)
     " " => @game().flip()
     "h" => if @best_flip() is some(hint) { @game().take_hint(hint.column, hint.flips_left) }
     "r" => @games[@level] = model.Game(@game().puzzle)

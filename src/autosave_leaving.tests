@@ -1,6 +1,6 @@
 // q and Ctrl-C try a failed save once more, or else check the file. A signal does neither.
 import io
-import server/scenarios { read_file_bytes, write_file }
+import server/scenarios { read_file_bytes, set_disk_fault, write_file }
 import ./keys { ctrl_c, win }
 import ./running { Run, in_empty_folder, make_folder, meanwhile }
 import ./saved_games {
@@ -66,6 +66,28 @@ test "a save that's removed after the last change stays removed" with scenarios 
     run.press(win)
     meanwhile(() => io.remove("g"))
     expect run.leave(key) == (exit_code, "") and read_file_bytes("g") is none
+  })
+}
+
+test "a save that's moved away after the last change counts as removed" with scenarios {
+  in_empty_folder(() => {
+    run = begin()
+    run.press(win)
+    meanwhile(() => io.rename("g", "k"))
+    expect run.leave("q") == (0, "") and read_file_bytes("g") is none
+    expect has_one_win("--save k")
+  })
+}
+
+test "q and Ctrl-C wait for a slow save" with scenarios {
+  in_empty_folder(() => {
+    (key, exit_code) = each(("q", 0), (ctrl_c, 130))
+    run = begin()
+    set_disk_fault(:slow(600ms))
+    run.press("n")
+    expect run.shows("Puzzle 1 of 12") and run.leave(key) == (exit_code, "")
+    set_disk_fault(:ok)
+    expect come_back().shows("Puzzle 2 of 12")
   })
 }
 

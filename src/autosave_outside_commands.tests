@@ -59,6 +59,32 @@ test "a file that's no game, written over the save, stays, with a warning" with 
   })
 }
 
+test "an older save of the same game, copied back, stays, with a warning" with scenarios {
+  in_empty_folder(() => {
+    run = begin()
+    meanwhile(() => cp("g", "old"))
+    run.press("h ")
+    meanwhile(() => cp("old", "g"))
+    run.press("h ")
+    expect run.warns() and run.leave("q") == (1, g_has_changed)
+    expect read_file_bytes("g") == read_file_bytes("old")
+  })
+}
+
+test "a second game that opens an exact copy of the save has it from then on" with scenarios {
+  in_empty_folder(() => {
+    first = begin()
+    meanwhile(() => cp("g", "t"))
+    meanwhile(() => io.rename("t", "g"))
+    second = come_back()
+    first.press("n")
+    expect first.warns()
+    second.press(win)
+    expect not second.warns() and second.leave("q") == (0, "")
+    expect first.leave("q") == (1, g_has_changed) and has_one_win("--save g")
+  })
+}
+
 test "the game saves again once its save is put back, or the other file is removed" with scenarios {
   in_empty_folder(() => {
     make_backup()
@@ -76,6 +102,16 @@ test "the game saves again once its save is put back, or the other file is remov
     meanwhile(() => io.remove("g"))
     expect run.leave("q") == (0, "")
     expect come_back().shows("Puzzle 1 of 12, 1 solved")
+  })
+}
+
+test "hard links part at the first save" with scenarios {
+  in_empty_folder(() => {
+    run = begin()
+    meanwhile(() => file_details.make_hard_link("g", "k"))
+    run.press(win)
+    expect not run.warns() and run.leave("q") == (0, "")
+    expect has_one_win("--save g") and Run("--save k").shows("Puzzle 1 of 12, 0 solved")
   })
 }
 

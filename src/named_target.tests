@@ -60,6 +60,29 @@ test "hints solve a named target, and the other puzzles are the seed's" with sce
   })
 }
 
+test "a hint goes by flips, so following it can turn more cells red" with scenarios {
+  in_empty_folder(() => {
+    run = Run("--target 1:100101")
+    expect run.status().starts_with("3 cells miss the target.")
+    run.press("h")
+    expect run.status() == "Hint: flip cell 2. Your nearest solution is 2 flips away."
+    run.press(" ")
+    expect run.status().starts_with("4 cells miss the target.")
+    run.press("h")
+    expect run.status() == "Hint: flip cell 3. Your nearest solution is 1 flip away."
+    run.press(" ")
+    expect run.status().starts_with("Solved in 2 flips with 2 hints.")
+  })
+}
+
+test "the last --target counts, and its number may begin with 0" with scenarios {
+  in_empty_folder(() => {
+    run = Run("--target 3:11111101 --target 01:101101")
+    expect run.shows("Puzzle 1 of 12, 0 solved") and run.target() == "#.##.#"
+    expect run.status().starts_with("4 cells miss the target.")
+  })
+}
+
 test "r keeps a named target, and d deals another" with scenarios {
   with_empty_home(() => {
     run = Run("HOME=home --target 3:11111101")

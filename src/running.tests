@@ -5,7 +5,7 @@ import extra/tui
 import server/scenarios { HostProcess, becomes_true, main_host, start_command, wait }
 import ./main
 import ./model
-import ./screen { board_area, read_board }
+import ./screen { board_area, read_board, read_status }
 
 const leave_full_screen = "\x1b[?1049l"
 
@@ -45,6 +45,8 @@ pub fn Run.last_words(self) -> Text? {
 pub fn Run.shows(self, text: Str) -> Bool { @frame().text().contains(text) }
 
 pub fn Run.header(self) -> Text { @frame().text().lines()[0] }
+
+pub fn Run.status(self) -> Text { read_status(@frame()) }
 
 pub fn Run.warns(self) -> Bool { @header().contains("NOT SAVED") }
 

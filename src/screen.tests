@@ -112,6 +112,13 @@ pub fn board_area(whole: Frame) -> Frame {
   area
 }
 
+// Returns a whole screen's status line, which is above the help.
+pub fn read_status(whole: Frame) -> Text {
+  text = whole.text()
+  [.., status, _] = text.lines() else panic("the screen is too short")
+  status.trim_end()
+}
+
 // Returns the cells that are highlighted in a whole screen's chart: three above, and one below.
 pub fn read_highlight(whole: Frame) -> Text {
   lines = lines_of(whole)

@@ -3,7 +3,7 @@ import ./hints { Hint, hint_for }
 import ./keys { escape, left, right, solved_in_two }
 import ./levels { Level, difficulty_of }
 import ./model
-import ./screen { board_area, read_board, read_highlight }
+import ./screen { board_area, read_board, read_highlight, read_status }
 
 const restart_question = "Restart this puzzle? Press y to restart, or another key to keep it."
 const deal_question = "Deal a new puzzle? Press y to deal, or another key to keep this one."
@@ -374,11 +374,7 @@ test "a fan that's left halfway goes on from there" {
   expect player.app.game().fan_depth == 7
 }
 
-fn Player.status(edit self) -> Text {
-  text = @look().text()
-  [.., status, _] = text.lines() else panic("the screen is too short")
-  status.trim_end()
-}
+fn Player.status(edit self) -> Text { read_status(@look()) }
 
 fn Player.starting_row(edit self) -> Text { @board().rows[0].on }
 

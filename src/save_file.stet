@@ -1,11 +1,11 @@
 // A file that one running copy has to itself, and replaces whole at each save.
 //
 // The lock is on the file itself, so it holds under every name that the file has, and nothing is
-// left beside it. Each new version is locked before it's given the name, so the file is never free
-// between two saves. `io.save` can't do that, which is why this calls Disk.
+// left beside it.
 import file_details
 import io
-import system { Disk, Overwrite }
+import system { Disk }
+import ./destination { Destination, is_at }
 
 pub type SaveFile {
   // If this is a link, it's followed afresh at each save.
@@ -17,46 +17,20 @@ pub type SaveFile {
 
 // Fails with :busy if another copy has the file. A missing file is made by the first save.
 pub fn SaveFile.open(path: Path, max_bytes: Size) -> SaveFile {
-  file = open_locked(file_details.resolve_link(path)) else return SaveFile { path }
+  resolved = file_details.resolve_link(path)
+  found = io.stat(resolved) else return SaveFile { path }
+  file = open_locked(resolved, found)
   SaveFile { path, contents: file.read_all(max_bytes), held: file }
 }
 
 // Replaces only a file that holds what this copy last saved or opened, and that no other copy has.
 // For any other file, this fails with :busy, :exists or :changed.
 pub fn SaveFile.save(edit self, contents: [u8]) {
-  target = @target()
-  has_file = @reclaim(target)
-  overwrite: Overwrite = if has_file { :writable } else { :nothing }
-  name = target.name() else fail io.error(target, :is_folder)
-
-  // The name leaves out a final slash, and "g/" could never open a file that was saved as g.
-  if target.display().ends_with("/") { fail io.error(target, :missing) }
-  folder = open_folder_of(target)
-  draft = match Disk.draft(folder.handle, name.bytes, overwrite, none) {
-    :ok(handle) => io.File.of(handle, target.display())
-    :failed(reason) => fail io.error(target, reason)
-  }
-
-  {
-    fill(draft, contents)
-
-    // That waited for the disk, so look again, as near to the rename as can be. The draft stays in
-    // its folder, even if another folder has taken that one's name.
-    is_same_place = @target().display() == target.display()
-      and open_folder_of(target).stat().is_same_file(folder.stat())
-    if not is_same_place or @reclaim(target) != has_file { fail io.error(target, :changed) }
-    publish(draft)
-  } catch e {
-    // A rename that's reported as failed may still have happened.
-    if not is_at(draft, target) {
-      _ = Disk.unlink(draft.handle)  // If this fails too, the next save removes it.
-      fail e
-    }
-  }
-
-  @held = draft
+  destination = @find_destination()
+  saved = destination.replace(contents, last_check: () => @look_again(destination))
+  @held = saved
   @contents = copy contents
-  io.sync_parent(target)
+  io.sync_parent(destination.path)
 }
 
 // Fails if the path leads to anything but what this copy last saved or opened. It may lead to
@@ -65,28 +39,41 @@ pub fn SaveFile.check_not_replaced(self) {
   if io.stat(@path) is not none { @check_contents(file_details.open_regular_file(@path)) }
 }
 
+fn SaveFile.find_destination(edit self) -> Destination {
+  path = @follow_links()
+  found = io.stat(path)
+  if found is some(stat) { @reclaim(path, stat) }
+  Destination.open(path, has_file: found is not none)
+}
+
+// Fails unless things still stand as `find_destination` found them.
+fn SaveFile.look_again(edit self, destination: Destination) {
+  path = @follow_links()
+  if not destination.is_named_by(path) { fail io.error(destination.path, :changed) }
+  found = io.stat(path)
+  if found is some(stat) { @reclaim(path, stat) }
+  if (found is not none) != destination.has_file { fail io.error(path, :changed) }
+}
+
 // Returns where the path leads at this moment. There needn't be a file there.
-fn SaveFile.target(self) -> Path {
+fn SaveFile.follow_links(self) -> Path {
   file_details.resolve_link(@path) catch e {
     // A link into a missing folder is reported as :denied, which would mislead the player.
     fail if io.stat(@path) is none { io.error(@path, :missing) } else { e }
   }
 }
 
-// Returns whether there's a file at `target`, once it's sure that any such file is this copy's.
-// While a game runs, its file may be removed, written over, begun again by another copy, or put
-// back.
-fn SaveFile.reclaim(edit self, target: Path) -> Bool {
+// Holds the file that was found at `path`, or fails if it isn't this copy's. While a game runs, its
+// file may be written over, begun again by another copy, or put back.
+fn SaveFile.reclaim(edit self, path: Path, found: io.Stat) {
   // The lock only keeps other copies out, so even the file that's held has to be read.
-  if @held is some(file) and is_at(file, target) {
+  if @held is some(file) and found.is_same_file(file.stat()) {
     @check_contents(file)
   } else {
-    found = open_locked(target) else return false
-    @check_contents(found)
-    @held = found
+    locked = open_locked(path, found)
+    @check_contents(locked)
+    @held = locked
   }
-
-  true
 }
 
 fn SaveFile.check_contents(self, file: io.File) {
@@ -94,32 +81,9 @@ fn SaveFile.check_contents(self, file: io.File) {
   if file.size() != ours.size or file.read_all(ours.size) != ours { fail file.error(:changed) }
 }
 
-fn open_folder_of(path: Path) -> io.File {
-  match Disk.open_to_change(:path(path)) {
-    :ok(handle) => io.File.of(handle, path.display())
-    :failed(reason) => fail io.error(path, reason)
-  }
-}
-
-fn fill(draft: io.File, contents: [u8]) {
-  draft.lock(wait: 0s)
-  draft.add(contents)
-  draft.sync()
-}
-
-fn publish(draft: io.File) {
-  match Disk.publish(draft.handle, even_if_canceled: true, stays_open: true) {
-    :done => {}
-    :failed(reason) => fail draft.error(reason)
-    else => fail draft.error(:other)
-  }
-}
-
-// Returns none if there's no file.
-fn open_locked(path: Path) -> io.File? {
-  kind = (try io.stat(path)).kind
-  if kind is not :file {
-    fail io.error(path, if kind is :folder { :is_folder } else { :not_file })
+fn open_locked(path: Path, found: io.Stat) -> io.File {
+  if found.kind is not :file {
+    fail io.error(path, if found.kind is :folder { :is_folder } else { :not_file })
   }
 
   // In this mode, even a file that the user may only read can be locked.
@@ -133,8 +97,4 @@ fn open_locked(path: Path) -> io.File? {
   // Another copy has just saved, and let go of this version for a newer one.
   if not is_at(file, path) { fail file.error(:busy) }
   file
-}
-
-fn is_at(file: io.File, path: Path) -> Bool {
-  io.stat(path) is some(named) and named.is_same_file(file.stat())
 }

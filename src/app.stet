@@ -42,6 +42,8 @@ pub type App {
     @question is none or (@question == old @question and @level == old @level)
   }
 
+pub fn seed_or_random(seed: Int?) -> Int { seed else Random.below(Int.max_value()) }
+
 pub fn App.new(seed: Int) -> App {
   claim result.level == 1 and result.seed == seed
   claim every game in result.games { game.is_fresh() and not game.is_won() }

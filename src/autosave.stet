@@ -2,7 +2,7 @@
 import io
 import system { FsError }
 import tasks
-import ./app { App }
+import ./app { App, seed_or_random }
 import ./save_file { SaveFile }
 import ./save_format
 
@@ -14,14 +14,12 @@ pub type Refusal = in_use | damaged | not_from_seed(Int) | unusable(FsError)
 pub shared port Autosave = Saver { update, is_unsaved, lend_file, take_back }
 
 pub type Saver {
-  // A throwaway game has no file.
-  file: SaveFile? = none,
+  // There's none while it's lent out.
+  file: SaveFile?,
   // The game after its latest change, and whether saving that has failed.
   latest: List<u8> = [],
   has_failed: Bool = false,
 }
-
-pub fn Saver.throwaway() -> Saver { Saver {} }
 
 // Returns whether the game has changed.
 fn Saver.update(edit self, take contents: List<u8>) -> Bool {
@@ -46,7 +44,12 @@ pub fn open(path: Path, seed: Int?) -> (App, Saver) {
     fail if e.reason is :too_large { Refusal.damaged } else { refusal_for(e) }
   }
 
-  app = if file.contents is some(contents) { carry_on(contents, seed) } else { new_game(seed) }
+  app = if file.contents is some(contents) {
+    carry_on(contents, seed)
+  } else {
+    App(seed_or_random(seed))
+  }
+
   latest = save_format.encode(app)
   var has_failed = false
   if file.contents is none {
@@ -59,10 +62,6 @@ pub fn open(path: Path, seed: Int?) -> (App, Saver) {
 
   (app, Saver { file, latest, has_failed })
 }
-
-pub fn new_game(seed: Int?) -> App { App(seed_or_random(seed)) }
-
-pub fn seed_or_random(seed: Int?) -> Int { seed else Random.below(Int.max_value()) }
 
 fn carry_on(contents: [u8], seed: Int?) -> App {
   claim if succeeds and seed is some(wanted) { result.seed == wanted }

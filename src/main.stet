@@ -6,8 +6,8 @@ import settings
 import system { unquoted_line }
 import terminal
 import extra/term_ui as ui
-import ./app { App }
-import ./autosave { Autosave, Refusal, Saver }
+import ./app { App, seed_or_random }
+import ./autosave { Autosave, Refusal }
 import ./levels { Level, Misfit, difficulty_of, last_level }
 import ./named_target { Mistake }
 import ./save_file { SaveFile }
@@ -46,11 +46,11 @@ table Ending  | exit_code: u8 {
 }
 
 // Takes over the terminal, runs the view until it ends, and then puts the terminal back.
-fn run_on_screen(edit app: App) -> Ending {
+fn run_on_screen(edit app: App, save: concurrent fn(App) -> Bool) -> Ending {
   (ending, received) = terminal.full_screen(time_to_stop, screen => with ScreenIo = screen.io() {
     options = ui.Options { uses_mouse: false }
     ui.run(edit app, options, (edit draft, edit provider) => with ui.View = edit provider {
-      view.show(edit draft, autosave.keep)
+      view.show(edit draft, save)
     })
   })
 
@@ -62,8 +62,8 @@ fn run_on_screen(edit app: App) -> Ending {
   }
 }
 
-fn play(take app: App) -> Ending {
-  run_on_screen(edit app) catch e {
+fn play(take app: App, save: concurrent fn(App) -> Bool) -> Ending {
+  run_on_screen(edit app, save) catch e {
     _ = io.report(1, "starting-row: can't use the terminal: {e}")
     :no_terminal
   }
@@ -72,7 +72,7 @@ fn play(take app: App) -> Ending {
 fn play_saved(path: Path, seed: Int?) -> u8 {
   (app, saver) = autosave.open(path, seed)
   with Autosave = take saver {
-    ending = play(app)
+    ending = play(app, autosave.keep)
     match ending {
       :quit => autosave.finish()
       :ctrl_c => autosave.finish() catch e { _ = report(path, e) }  // It keeps its own exit code.
@@ -83,13 +83,11 @@ fn play_saved(path: Path, seed: Int?) -> u8 {
   }
 }
 
-fn play_throwaway(take app: App) -> u8 {
-  with Autosave = Saver.throwaway() { play(app).exit_code }
-}
+fn play_throwaway(take app: App) -> u8 { play(app, save: _ => true).exit_code }
 
 fn play_target(text: Str, seed: Int?) -> u8 {
   target = named_target.parse(text) catch e { return usage_error(describe_mistake(e)) }
-  app = App.with_target(autosave.seed_or_random(seed), target.level, target.row) catch e {
+  app = App.with_target(seed_or_random(seed), target.level, target.row) catch e {
     return usage_error(describe_misfit(e, target.level))
   }
 
@@ -144,7 +142,7 @@ fn main() -> u8 {
   // With no terminal, `play` only reports that, so no file should be touched first.
   has_terminal = Terminal.is_terminal(:input) and Terminal.is_terminal(:output)
   is_throwaway = options.seed is not none and options.save is none
-  if is_throwaway or not has_terminal { return play_throwaway(autosave.new_game(options.seed)) }
+  if is_throwaway or not has_terminal { return play_throwaway(App(seed_or_random(options.seed))) }
 
   path =
     save_path(options) else return io.report(1, "starting-row: HOME isn't set, so give --save FILE")

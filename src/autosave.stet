@@ -9,58 +9,50 @@ import ./save_format
 // Why a game can't start from a file, or can't be saved to it.
 pub type Refusal = in_use | damaged | not_from_seed(Int) | unusable(FsError)
 
-// The view runs in a task of its own, and so reaches the file through this port. A port's methods
-// can't wait, so it lends the file out for each save.
-pub shared port Autosave = Saver { update, is_unsaved, lend_file, take_back }
+// `latest` is the game after its latest change, and `is_saved` is false if saving that has failed.
+type Saver { file: SaveFile, latest: List<u8>, is_saved: Bool = true }
 
-pub type Saver {
-  // There's none while it's lent out.
-  file: SaveFile?,
-  // The game after its latest change, and whether saving that has failed.
-  latest: List<u8> = [],
-  has_failed: Bool = false,
-}
+// The view runs in a task of its own, and so reaches the saver through this port. A port's methods
+// can't wait, so it lends the saver out. Only `with_saver` borrows it.
+pub shared port Autosave = Lender { lend, take_back }
 
-// Returns whether the game has changed.
-fn Saver.update(edit self, take contents: List<u8>) -> Bool {
-  if contents == @latest { return false }
-  @latest = contents
-  true
-}
+pub type Lender { saver: Saver? }
 
-fn Saver.is_unsaved(self) -> Bool { @has_failed }
+fn Lender.lend(edit self) -> Saver? { @saver.take() }
 
-// Returns the file, and what it should hold.
-fn Saver.lend_file(edit self) -> (SaveFile, List<u8>)? { (try @file.take(), @latest) }
+fn Lender.take_back(edit self, take saver: Saver) { @saver = saver }
 
-fn Saver.take_back(edit self, take file: SaveFile, has_failed: Bool) {
-  @file = file
-  @has_failed = has_failed
+fn with_saver<R, E>(work: fn(edit Saver) -> R fails E) -> R {
+  var saver = Autosave.lend() else panic("one save ends before the next begins")
+  outcome = work(edit saver) catch e {
+    Autosave.take_back(saver)
+    fail e
+  }
+
+  Autosave.take_back(saver)
+  outcome
 }
 
 // Returns the game that's in the file, or else a new one that's been saved there.
-pub fn open(path: Path, seed: Int?) -> (App, Saver) {
-  var file = SaveFile.open(path, save_format.max_bytes) catch e {
+pub fn open(path: Path, seed: Int?) -> (App, Lender) {
+  file = SaveFile.open(path, save_format.max_bytes) catch e {
     fail if e.reason is :too_large { Refusal.damaged } else { refusal_for(e) }
   }
 
-  app = if file.contents is some(contents) {
-    carry_on(contents, seed)
-  } else {
-    App(seed_or_random(seed))
+  app = match file.contents {
+    some(contents) => carry_on(contents, seed)
+    none => App(seed_or_random(seed))
   }
 
-  latest = save_format.encode(app)
-  var has_failed = false
-  if file.contents is none {
-    file.save(latest) catch e {
+  var saver = Saver { file, latest: save_format.encode(app) }
+  if saver.file.contents is none {
+    saver.save_latest() catch e {
       // If only the last sync failed, the file has been made, so it's too late to refuse it.
-      if file.contents is none { fail refusal_for(e) }
-      has_failed = true
+      if saver.file.contents is none { fail refusal_for(e) }
     }
   }
 
-  (app, Saver { file, latest, has_failed })
+  (app, Lender { saver })
 }
 
 fn carry_on(contents: [u8], seed: Int?) -> App {
@@ -76,36 +68,32 @@ fn refusal_for(failure: io.Error) -> Refusal {
   if failure.reason is :busy | :exists { :in_use } else { :unusable(failure.reason) }
 }
 
-// Saves the game if it has changed since the last call. Returns false while a change is unsaved.
+// Saves the game if it has changed since the last call, and returns whether it's saved.
 pub fn keep(app: App) -> Bool {
-  if Autosave.update(save_format.encode(app)) {
-    save_latest() catch _ {}  // The game goes on, with a warning.
-  }
+  with_saver((edit saver) => {
+    contents = save_format.encode(app)
+    if contents != saver.latest {
+      saver.latest = contents
+      saver.save_latest() catch _ {}  // The game goes on, with a warning.
+    }
 
-  not Autosave.is_unsaved()
+    saver.is_saved
+  })
 }
 
-// Tries a failed save once more, or else checks the file. Nothing can be saved after this.
+// Tries a failed save once more, or else checks the file.
 pub fn finish() {
-  {
-    if Autosave.is_unsaved() {
-      save_latest()
-    } else if Autosave.lend_file() is some((file, _)) {
-      file.check_not_replaced()
-    }
-  } catch e {
+  with_saver((edit saver) => {
+    if saver.is_saved { saver.file.check_not_replaced() } else { saver.save_latest() }
+  }) catch e {
     fail Refusal.unusable(e.reason)
   }
 }
 
-fn save_latest() {
-  var (file, contents) = Autosave.lend_file() else return
+fn Saver.save_latest(edit self) {
+  @is_saved = false
 
   // A signal cancels the view, but the change may still be drawn.
-  tasks.uncanceled(forever, () => file.save(contents)) catch e {
-    Autosave.take_back(file, has_failed: true)
-    fail e
-  }
-
-  Autosave.take_back(file, has_failed: false)
+  tasks.uncanceled(forever, () => @file.save(@latest))
+  @is_saved = true
 }

@@ -70,8 +70,8 @@ fn play(take app: App, save: concurrent fn(App) -> Bool) -> Ending {
 }
 
 fn play_saved(path: Path, seed: Int?) -> u8 {
-  (app, saver) = autosave.open(path, seed)
-  with Autosave = take saver {
+  (app, lender) = autosave.open(path, seed)
+  with Autosave = take lender {
     ending = play(app, autosave.keep)
     match ending {
       :quit => autosave.finish()

@@ -16,8 +16,8 @@ const fan_step = 45ms
 // `ui.key_help` would need two lines for these.
 const key_help = "←→ move  space flip  h hint  r restart  n next  p back  d deal  q quit"
 
-// Calls `save` once the keys have been handled, and before anything is drawn. That returns false
-// while a change is unsaved.
+// Calls `save` once the keys have been handled, and before anything is drawn. That returns whether
+// the game is saved.
 pub fn show(edit app: App, save: fn(App) -> Bool) {
   ui.with_size((columns, rows) => {
     // This comes first, since a question takes the keys that are left.

@@ -15,17 +15,17 @@ test "with no options the game is kept in HOME, and a seed alone is a throwaway"
 
     first = Run("HOME=home")
     first.press("nn")
-    target = first.target()
+    target = first.board().target()
     expect first.leave("q") == (0, "")
     expect names_at_home() == [".starting-row"]
     second = Run("HOME=home")
-    expect second.shows("Puzzle 3 of 12") and second.target() == target
+    expect second.shows("Puzzle 3 of 12") and second.board().target() == target
     expect second.leave("q") == (0, "")
 
     before = read_file_bytes("home/.starting-row")
     another = Run("HOME=home --seed 7")
     expect another.shows("Puzzle 1 of 12") and not another.warns()
-    expect another.starting_row() == "......" and another.target() == ".#..#."
+    expect another.board().starting_row() == "......" and another.board().target() == ".#..#."
     expect another.leave("q") == (0, "")
     expect read_file_bytes("home/.starting-row") == before
   })
@@ -55,7 +55,7 @@ test "the row, the cursor, a hint and the counts come back" with scenarios {
     first.press("h h")
     expect first.leave("q") == (0, "")
     second = come_back()
-    expect second.starting_row() == "..#..." and second.target() == ".#..#."
+    expect second.board().starting_row() == "..#..." and second.board().target() == ".#..#."
     expect second.board().cursor == "...#.."
     expect second.shows("Hint: flip cell 4. Your nearest solution is 1 flip away.")
     second.press("h ")
@@ -70,13 +70,13 @@ test "kill -9 loses nothing that was on the screen, in any puzzle" with scenario
     first.stop_by(:kill)
     second = come_back()
     expect second.shows("Puzzle 12 of 12, 1 solved")
-    expect second.starting_row() == "#.##.....#...#.."
+    expect second.board().starting_row() == "#.##.....#...#.."
     expect second.board().locks == "#.#......#...#.."
     expect second.board().cursor == "...#............"
-    expect second.target() == "#.#.#.#..##..#.."
+    expect second.board().target() == "#.#.#.#..##..#.."
     second.press("n")
     expect second.shows("Puzzle 1 of 12") and second.shows(solved_in_two)
-    expect second.starting_row() == "..##.."
+    expect second.board().starting_row() == "..##.."
   })
 }
 
@@ -100,15 +100,15 @@ test "the deals go on as in an unbroken run, and another seed is refused" with s
   in_empty_folder(() => {
     first = begin()
     first.press("d")
-    expect first.target() == "#..#.#"
+    expect first.board().target() == "#..#.#"
     expect first.leave("q") == (0, "")
     second = come_back()
     second.press("d")
-    expect second.target() == ".#.##."
+    expect second.board().target() == ".#.##."
     expect second.leave(ctrl_c) == (130, "")
     third = begin()
     third.press("d")
-    expect third.target() == "#.##.#"
+    expect third.board().target() == "#.##.#"
     expect third.leave("q") == (0, "")
     expect refusal("--seed 8 --save g")
       == "starting-row: g holds a game that didn't begin from seed 8"
@@ -124,13 +124,13 @@ test "leaving turns a question down, and a yes is saved" with scenarios {
     second = come_back()
     expect not second.shows("Press y")
     second.press("y")
-    expect second.starting_row() == "..#..." and second.target() == ".#..#."
+    expect second.board().starting_row() == "..#..." and second.board().target() == ".#..#."
     second.press("r")
     expect second.shows("Restart this puzzle?")
     second.press("y")
     expect second.leave("q") == (0, "")
     third = come_back()
-    expect third.starting_row() == "......" and third.target() == ".#..#."
+    expect third.board().starting_row() == "......" and third.board().target() == ".#..#."
     expect third.board().cursor == "#....."
   })
 }

@@ -30,7 +30,7 @@ test "a failed save shows a warning until a later one works, and q reports it" w
     expect first.leave("q") == (0, "")
 
     second = Run("--save a/g")
-    expect second.starting_row() == "..#..."
+    expect second.board().starting_row() == "..#..."
     meanwhile(() => io.rename("a", "b"))
     expect second.leave("{right}q") == (1, "starting-row: can't use a/g: no such file or folder")
   })
@@ -45,7 +45,7 @@ test "a full or failing disk keeps the last game that was saved" with scenarios 
     expect first.warns() and first.shows(solved_in_two)
     first.stop_by(:kill)
     set_disk_fault(:ok)
-    expect come_back().starting_row() == "..#..."
+    expect come_back().board().starting_row() == "..#..."
   })
 }
 
@@ -59,7 +59,10 @@ test "whatever stops a save, the game is from just before it or just after" with
     first.stop_by(:kill)
 
     second = come_back()
-    if was_shown_as_saved or second.board() != before { expect second.starting_row() == "..#..." }
+    if was_shown_as_saved or second.board() != before {
+      expect second.board().starting_row() == "..#..."
+    }
+
     second.press(win)
     expect second.shows(solved_in_two) and not second.warns()
   })

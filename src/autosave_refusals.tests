@@ -15,7 +15,7 @@ test "a file is in use until its game ends, and doesn't block another" with scen
     expect Run("--save other").leave("q") == (0, "")
     first.stop_by(:kill)
     second = come_back()
-    expect second.shows("Puzzle 1 of 12") and second.target() == ".#..#."
+    expect second.shows("Puzzle 1 of 12") and second.board().target() == ".#..#."
   })
 }
 

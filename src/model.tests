@@ -89,6 +89,10 @@ fn only_in(a: Str, b: Str) -> Text {
 pub data Board { cursor: Text, locks: Text, crosses: Text, rows: List<BoardRow> }
 pub data BoardRow { label: Text, on: Text, red: Text, shaded: Text, yellow: Text, rings: Text }
 
+pub fn Board.starting_row(self) -> Text { @rows[0].on }
+
+pub fn Board.target(self) -> Text { @rows[@rows.size - 1].on }
+
 fn plain_row(label: Str, on: Str) -> BoardRow {
   no_cells = ".".repeat(on.size)
   BoardRow { label, on, red: no_cells, shaded: no_cells, yellow: no_cells, rings: no_cells }

@@ -38,7 +38,7 @@ test "the game opens on the target, with nothing counted" with scenarios {
   with_empty_home(() => {
     run = Run("HOME=home --seed 7 --target 1:100110")
     expect run.shows("Puzzle 1 of 12, 0 solved") and run.shows("3 cells miss the target.")
-    expect run.starting_row() == "......" and run.target() == "#..##."
+    expect run.board().starting_row() == "......" and run.board().target() == "#..##."
     run.press("{right} {right} {right}{right}{right} ")
     expect run.shows("Solved in 3 flips with 0 hints. Press n for the next puzzle.")
   })
@@ -51,12 +51,12 @@ test "hints solve a named target, and the other puzzles are the seed's" with sce
     run.press("h")
     expect run.shows("Hint: flip cell 3. Your nearest solution is 3 flips away.")
     run.press(" h h ")
-    expect run.starting_row() == "..##...#"
+    expect run.board().starting_row() == "..##...#"
     expect run.shows("Solved in 3 flips with 3 hints. Press n for the next puzzle.")
     run.press("n")
-    expect run.shows("Puzzle 4 of 12") and run.target() == "...##...#"
+    expect run.shows("Puzzle 4 of 12") and run.board().target() == "...##...#"
     run.press("pp")
-    expect run.shows("Puzzle 2 of 12") and run.target() == "###.###"
+    expect run.shows("Puzzle 2 of 12") and run.board().target() == "###.###"
   })
 }
 
@@ -78,7 +78,7 @@ test "a hint goes by flips, so following it can turn more cells red" with scenar
 test "the last --target counts, and its number may begin with 0" with scenarios {
   in_empty_folder(() => {
     run = Run("--target 3:11111101 --target 01:101101")
-    expect run.shows("Puzzle 1 of 12, 0 solved") and run.target() == "#.##.#"
+    expect run.shows("Puzzle 1 of 12, 0 solved") and run.board().target() == "#.##.#"
     expect run.status().starts_with("4 cells miss the target.")
   })
 }
@@ -87,9 +87,9 @@ test "r keeps a named target, and d deals another" with scenarios {
   with_empty_home(() => {
     run = Run("HOME=home --target 3:11111101")
     run.press(" ry")
-    expect run.starting_row() == "........" and run.target() == "######.#"
+    expect run.board().starting_row() == "........" and run.board().target() == "######.#"
     run.press("d")
-    expect run.shows("Puzzle 3 of 12") and run.target() != "######.#"
+    expect run.shows("Puzzle 3 of 12") and run.board().target() != "######.#"
   })
 }
 
@@ -100,7 +100,7 @@ test "a seed chooses the same locks each time" with scenarios {
     opened = first.board()
     expect first.shows("Puzzle 12 of 12") and first.shows("Rule 30")
     expect opened.rows.map(row => row.label).join(" ") == "start 1 2 3 4 5 6 7 target"
-    expect opened.locks.count("#") == 4 and first.target() == "#.#.#.#..##..#.."
+    expect opened.locks.count("#") == 4 and first.board().target() == "#.#.#.#..##..#.."
     first.press("h ".repeat(12))
     expect first.shows("Solved in")
     expect first.leave("q") == (0, "")
@@ -108,13 +108,13 @@ test "a seed chooses the same locks each time" with scenarios {
     second = Run(arguments)
     expect second.board() == opened
     second.press("n")
-    expect second.shows("Puzzle 1 of 12") and second.target() == "#..##."
+    expect second.shows("Puzzle 1 of 12") and second.board().target() == "#..##."
   })
 }
 
 fn play_a_little(home: Str) {
   run = Run("{home}--target 1:101101")
-  expect run.shows("Puzzle 1 of 12, 0 solved") and run.target() == "#.##.#"
+  expect run.shows("Puzzle 1 of 12, 0 solved") and run.board().target() == "#.##.#"
   run.press("h ")
   expect not run.shows("NOT SAVED")
   expect run.leave("q") == (0, "")

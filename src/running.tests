@@ -52,10 +52,6 @@ pub fn Run.warns(self) -> Bool { @header().contains("NOT SAVED") }
 
 pub fn Run.board(self) -> model.Board { read_board(board_area(@frame())) }
 
-pub fn Run.starting_row(self) -> Text { @board().rows[0].on }
-
-pub fn Run.target(self) -> Text { (@board().rows.last() else panic("there's no board")).on }
-
 pub fn Run.press(self, keys: Str) {
   @process.type_text(keys)
   wait(1s)

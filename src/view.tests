@@ -130,7 +130,7 @@ test "d deals another puzzle at the same level" {
   expect after != before and after.contains("Puzzle 12 of 12")
 }
 
-// With this seed, 14 of these presses once dealt the very same puzzle.
+// The first level has so few targets that a plain deal would often repeat one.
 test "d never deals the target that's already showing" {
   var player = Player(seed: 3)
   for _ in 0..100 {
@@ -223,9 +223,9 @@ fn Pair.learn_puzzle(edit self) {
   @games[@level] = model.Game(model.Puzzle {
     rule: difficulty.automaton.rule,
     generations: difficulty.automaton.generations,
-    opening: board.rows[0].on,
+    opening: board.starting_row(),
     locks: board.locks,
-    target: board.rows[board.rows.size - 1].on,
+    target: board.target(),
   })
 
   expect @game().row.size == difficulty.automaton.width
@@ -376,18 +376,11 @@ test "a fan that's left halfway goes on from there" {
 
 fn Player.status(edit self) -> Text { read_status(@look()) }
 
-fn Player.starting_row(edit self) -> Text { @board().rows[0].on }
-
-fn Player.target(edit self) -> Text {
-  rows = @board().rows
-  rows[rows.size - 1].on
-}
-
 test "a stray d doesn't take a win away" {
   var player = Player(seed: 7)
   expect player.press("h h d").contains("Puzzle 1 of 12, 1 solved")
   expect player.status() == deal_question
-  expect player.starting_row() == "..##.." and player.target() == ".#..#."
+  expect player.board().starting_row() == "..##.." and player.board().target() == ".#..#."
   expect player.press("n").contains("Puzzle 1 of 12, 1 solved")
   expect player.status() == solved_in_two
 }
@@ -395,7 +388,7 @@ test "a stray d doesn't take a win away" {
 test "a deal that's turned down has no effect on what the seed deals later" {
   var player = Player(seed: 7)
   for keys in ["h d", escape, "dy"] { _ = player.press(keys) }
-  expect player.starting_row() == "......" and player.target() == "#..#.#"
+  expect player.board().starting_row() == "......" and player.board().target() == "#..#.#"
   expect player.board().cursor == "#....."
   var unasked = Player(seed: 7)
   expect unasked.press("d") == player.press("")
@@ -404,10 +397,10 @@ test "a deal that's turned down has no effect on what the seed deals later" {
 test "a second r or Space keeps the puzzle, and y restarts it" {
   var player = Player(seed: 7)
   before = player.press("h ")
-  expect player.press("rr") == before and player.starting_row() == "..#..."
+  expect player.press("rr") == before and player.board().starting_row() == "..#..."
   expect player.press("r ") == before
   _ = player.press("ry")
-  expect player.starting_row() == "......" and player.target() == ".#..#."
+  expect player.board().starting_row() == "......" and player.board().target() == ".#..#."
   expect player.board().cursor == "#....."
 }
 
@@ -417,7 +410,7 @@ test "r asks once a flip is counted, even one that was undone, and q still quits
   expect player.press("hr") == opening and player.board().cursor == "#....."
   expect player.press("y") == opening
   _ = player.press("  r")
-  expect player.starting_row() == "......" and player.status() == restart_question
+  expect player.board().starting_row() == "......" and player.status() == restart_question
   _ = player.press("q")
   expect player.session.has_quit()
 }
@@ -428,7 +421,7 @@ test "a question outlasts a resize, and isn't answered while the terminal is too
   player.session.resize((40, 10))
   _ = player.press(each("y", "n"))
   player.session.resize((72, 20))
-  expect player.status() == restart_question and player.starting_row() == "..#..."
+  expect player.status() == restart_question and player.board().starting_row() == "..#..."
 }
 
 const keys_that_say_no: List<Text> = [
@@ -493,7 +486,7 @@ test "the game can be played with Caps Lock on" {
   expect player.press("N").contains("Puzzle 2 of 12")
   expect player.press("P").contains("Puzzle 1 of 12")
   _ = player.press("DY")
-  expect player.target() == "#..#.#"
+  expect player.board().target() == "#..#.#"
   _ = player.press("Q")
   expect player.session.has_quit()
 }
@@ -534,12 +527,12 @@ test "whenever Space doesn't flip a cell, the status line says why" {
   player.go_to(each(1..=last_level))
   _ = player.press(each("", "h", "h h", "h ".repeat(16)))
   _ = player.press(left.repeat(16))
-  for column in 0..player.starting_row().size {
+  for column in 0..player.board().starting_row().size {
     var trial = Player { app: player.app, session: ui.Session.new((min_columns, min_rows)) }
     _ = trial.press(" ")
     if player.app.game().is_won() {
       expect trial.status().starts_with("Solved in")
-    } else if trial.starting_row() == player.starting_row() {
+    } else if trial.board().starting_row() == player.board().starting_row() {
       expect trial.status() == "Cell {column + 1} is locked, and can't be flipped."
     }
 

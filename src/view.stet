@@ -8,10 +8,10 @@ import ./game { Game }
 import ./levels { last_level }
 
 // The largest puzzle fits in this, along with every message.
-const min_columns = 72
-const min_rows = 20
+pub const min_columns = 72
+pub const min_rows = 20
 
-const fan_step = 45ms
+pub const fan_step = 45ms
 
 // `ui.key_help` would need two lines for these.
 const key_help = "←→ move  space flip  h hint  r restart  n next  p back  d deal  q quit"

@@ -1,0 +1,80 @@
+// Plays the view in a Session, which needs no terminal, and reads its screen back.
+import extra/term_ui as ui
+import extra/tui
+import ./app { App }
+import ./keys { escape, left, right }
+import ./levels { Level }
+import ./model
+import ./screen { board_area, read_board, read_status }
+import ./view { fan_step, min_columns, min_rows, show }
+
+pub const restart_question = "Restart this puzzle? Press y to restart, or another key to keep it."
+pub const deal_question = "Deal a new puzzle? Press y to deal, or another key to keep this one."
+
+pub data Player { app: App, session: ui.Session }
+
+pub fn Player.new(seed: Int = 1) -> Player { Player.of(App(seed)) }
+
+pub fn Player.of(app: App, size: (Int, Int) = (min_columns, min_rows)) -> Player {
+  Player { app, session: ui.Session.new(size) }
+}
+
+pub fn Player.look(edit self) -> tui.Frame {
+  @session.render((edit provider) => with ui.View = edit provider { show(edit @app, _ => true) })
+}
+
+pub fn Player.board(edit self) -> model.Board { read_board(board_area(@look())) }
+
+pub fn Player.status(edit self) -> Text { read_status(@look()) }
+
+// Returns the text on the screen after these keys are typed.
+pub fn Player.press(edit self, keys: Str) -> Text {
+  @session.send_keys(keys)
+  @look().text()
+}
+
+// Lets time pass until the screen stops changing.
+pub fn Player.rest(edit self) {
+  while @session.next_timeout() is some(wait) {
+    @session.advance(wait)
+    _ = @look()
+  }
+}
+
+pub fn Player.look_after(edit self, keys: Str) -> List<List<tui.Run>> {
+  _ = @press(keys)
+  @rest()
+  @look().runs()
+}
+
+pub fn Player.go_to(edit self, level: Level) {
+  while @app.level != level { _ = @press("n") }
+}
+
+// Stops the program, and starts it again from what it would have saved.
+pub fn Player.come_back(edit self) {
+  self = Player.of(App.restore(@app.saved()) else panic("the game was refused"))
+}
+
+pub type Action = move_left | move_right | flip | hint | restart | deal | wait_one_step | rest
+pub type Actions = List<Action> where it.size <= 8
+
+pub fn Player.act(edit self, action: Action) {
+  match action {
+    :move_left => @session.send_keys(left)
+    :move_right => @session.send_keys(right)
+    :flip => @session.send_keys(" ")
+    :hint => @session.send_keys("h")
+    :restart => @session.send_keys("ry")
+    :deal => @session.send_keys("dy")
+    :wait_one_step => @session.advance(fan_step)
+    :rest => @rest()
+  }
+
+  _ = @look()
+}
+
+pub fn any_key(choice: u8) -> Text {
+  keys = [left, right, " ", "h", "r", "n", "p", "d", "y", "x", escape]  // The last two only say no.
+  keys[choice % keys.size]
+}

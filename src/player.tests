@@ -2,7 +2,7 @@
 import extra/term_ui as ui
 import extra/tui
 import ./app { App }
-import ./keys { escape, left, right }
+import ./keys { Key, left, right }
 import ./levels { Level }
 import ./model
 import ./screen { board_area, read_board, read_status }
@@ -51,16 +51,29 @@ pub fn Player.go_to(edit self, level: Level) {
   while @app.level != level { _ = @press("n") }
 }
 
-// Stops the program, and starts it again from what it would have saved.
-pub fn Player.come_back(edit self) {
-  self = Player.of(App.restore(@app.saved()) else panic("the game was refused"))
-}
+// What a generated test draws. Each test narrows this to the cases that it's about. Take a case
+// whole, since one that's narrowed further is seldom drawn.
+pub type Move =
+  // These stay in the puzzle, and leave no question showing.
+  | move_left
+  | move_right
+  | flip
+  | hint
+  | restart
+  | deal
+  | wait_one_step
+  | rest
+  // Single keys seldom make much progress, so these two take several.
+  | follow_hint
+  | solve
+  | press(Key)
+  | resize(extra_columns: u8, extra_rows: u8)
+  | press_while_small(Key)
+  // Stops the program, and starts it again from what it would have saved.
+  | come_back
 
-pub type Action = move_left | move_right | flip | hint | restart | deal | wait_one_step | rest
-pub type Actions = List<Action> where it.size <= 8
-
-pub fn Player.act(edit self, action: Action) {
-  match action {
+pub fn Player.make(edit self, move: Move) {
+  match move {
     :move_left => @session.send_keys(left)
     :move_right => @session.send_keys(right)
     :flip => @session.send_keys(" ")
@@ -69,12 +82,18 @@ pub fn Player.act(edit self, action: Action) {
     :deal => @session.send_keys("dy")
     :wait_one_step => @session.advance(fan_step)
     :rest => @rest()
+    :follow_hint => @session.send_keys("h ")
+    :solve => while not @app.game().is_won() { @make(:follow_hint) }
+    :press(key) => @session.send_keys(key.typed)
+    :resize(columns, rows) => @session.resize((min_columns + columns % 64, min_rows + rows % 32))
+    :press_while_small(key) => {
+      before = @look()
+      @session.resize((min_columns - 1, min_rows))
+      expect @press(key.typed).contains("Enlarge the terminal")
+      @session.resize((before.columns, before.rows))
+    }
+    :come_back => self = Player.of(App.restore(@app.saved()) else panic("the game was refused"))
   }
 
   _ = @look()
-}
-
-pub fn any_key(choice: u8) -> Text {
-  keys = [left, right, " ", "h", "r", "n", "p", "d", "y", "x", escape]  // The last two only say no.
-  keys[choice % keys.size]
 }

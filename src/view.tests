@@ -1,7 +1,7 @@
 // The keys and the screen, apart from the questions and the comparison with the plain version.
-import ./keys { left, right, solved_in_two }
+import ./keys { Key, left, right, solved_in_two }
 import ./levels { Level }
-import ./player { Actions, Player, any_key }
+import ./player { Move, Player }
 
 // Returns the screen at this size after one more key, and whether the program has quit.
 fn outcome_of(key: Str, start: App, size: (Int, Int)) -> (Text, Bool) {
@@ -10,9 +10,13 @@ fn outcome_of(key: Str, start: App, size: (Int, Int)) -> (Text, Bool) {
   (screen, player.session.has_quit())
 }
 
-// Single keys seldom make much progress, so one step follows a hint.
-type Visit = press(u8) | follow_hint | come_back
-type Visits = List<Visit> where it.size <= 24
+type MoveInPuzzle = Move
+  where it is :move_left | :move_right | :flip | :hint | :restart | :deal | :wait_one_step | :rest
+
+type MovesInPuzzle = List<MoveInPuzzle> where it.size <= 8
+
+type MoveOrStop = Move where it is :press(_) | :follow_hint | :come_back
+type MovesAndStops = List<MoveOrStop> where it.size <= 24
 
 test "the arrows and Space flip a cell, and r and y start again" {
   var player = Player()
@@ -136,7 +140,7 @@ test "each flip fans downward in steps, and then the screen rests" {
 test "a fan that's left halfway goes on from there" {
   var player = Player(seed: 7)
   _ = player.press("ph ")
-  for _ in 0..2 { player.act(:wait_one_step) }
+  for _ in 0..2 { player.make(:wait_one_step) }
   _ = player.press("n")
   player.rest()
   _ = player.press("p")
@@ -168,18 +172,18 @@ test "whatever happens in another puzzle, this one looks just as it was left" (
   seed: Int,
   here: Level,
   elsewhere: Level,
-  actions_here: Actions,
-  actions_elsewhere: Actions,
+  moves_here: MovesInPuzzle,
+  moves_elsewhere: MovesInPuzzle,
 ) {
   set_time_limit(120s)
   if here == elsewhere { return }
   var player = Player(seed)
   player.go_to(here)
-  for action in actions_here { player.act(action) }
+  for move in moves_here { player.make(move) }
   before = player.look().runs()
 
   player.go_to(elsewhere)
-  for action in actions_elsewhere { player.act(action) }
+  for move in moves_elsewhere { player.make(move) }
   player.go_to(here)
 
   // The header's count of solved puzzles may have changed.
@@ -188,22 +192,14 @@ test "whatever happens in another puzzle, this one looks just as it was left" (
 
 test "stopping and starting again makes no difference to what any keys show" (
   seed: Int,
-  visits: Visits,
+  moves: MovesAndStops,
 ) {
   set_time_limit(120s)
   var unbroken = Player(seed), broken = Player { ..unbroken }
-  for visit in visits + [:come_back] {
-    keys = match visit {
-      :press(choice) => any_key(choice)
-      :follow_hint => "h "
-      :come_back => {
-        broken.come_back()
-        _ = unbroken.press("x")  // Leaving turns a question down.
-        ""
-      }
-    }
-
-    expect broken.look_after(keys) == unbroken.look_after(keys)
+  for move in moves + [:come_back] {
+    broken.make(move)
+    unbroken.make(if move is :come_back { :press(:x) } else { move })  // Both turn a question down.
+    expect broken.look_after("") == unbroken.look_after("")
   }
 
   // This looks at every puzzle, and at the next deal.
@@ -239,11 +235,10 @@ test "a terminal that's too small pauses the game, and q still quits" {
   expect player.session.has_quit()
 }
 
-test "any keys leave the whole screen showing" (seed: Int, choices: List<u8>) {
+test "any keys leave the whole screen showing" (seed: Int, keys: List<Key>) {
   var player = Player(seed)
-  keys = [left, right, " ", "h", "r", "n", "p", "d", "y"]
-  for choice in choices {
-    screen = player.press(keys[choice % keys.size])
+  for key in keys {
+    screen = player.press(key.typed)
     expect screen.contains("start ·│") and screen.contains("target ·│") and not screen.contains("…")
   }
 }

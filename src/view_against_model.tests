@@ -3,9 +3,9 @@ import ./hints { Hint, hint_for }
 import ./keys { left, right }
 import ./levels { Level, difficulty_of, last_level }
 import ./model
-import ./player { Player, any_key, deal_question, restart_question }
+import ./player { Move, Player, deal_question, restart_question }
 import ./screen { board_area, read_board, read_highlight }
-import ./view { fan_step, min_columns, min_rows }
+import ./view { fan_step }
 
 // Plays the program and the plain version side by side. The plain version learns each puzzle from
 // the screen, when that first shows it.
@@ -115,29 +115,24 @@ fn Pair.solve_without_hints(edit self) {
   }
 }
 
-type Step = press(u8) | solve | resize(extra_columns: u8, extra_rows: u8) | press_while_small(u8)
-type Steps = List<Step> where it.size <= 24
+type PairMove = Move where it is :press(_) | :solve | :resize(_, _) | :press_while_small(_)
+type PairMoves = List<PairMove> where it.size <= 24
 
 test "any keys leave the screen as they leave the plain version" (
   seed: Int,
   first_level: Level,
-  steps: Steps,
+  moves: PairMoves,
 ) {
   set_time_limit(120s)
-  var pair = Pair(seed), size = (min_columns, min_rows)
+  var pair = Pair(seed)
   for _ in first_level..=last_level { pair.press("p") }
-  for step in steps {
-    match step {
-      :press(choice) => pair.press(any_key(choice))
+  for move in moves {
+    match move {
+      :press(key) => pair.press(key.typed)
       :solve => pair.solve()
-      :resize(columns, rows) => size = (min_columns + columns % 64, min_rows + rows % 32)
-      :press_while_small(choice) => {
-        pair.player.session.resize((min_columns - 1, min_rows))
-        expect pair.player.press(any_key(choice)).contains("Enlarge the terminal")
-      }
+      else => pair.player.make(move)  // The plain version has no terminal to resize.
     }
 
-    pair.player.session.resize(size)
     pair.compare()
   }
 }

@@ -2,10 +2,10 @@
 // player looks at another. The keys can change a game only through App's methods.
 import bytes { Bytes }
 import random { Rng }
+import ./dealer { deal, deal_another }
 import ./game { Game, SavedGame, max_saved_flips }
-import ./levels {
-  Level, deal, deal_another, deal_with_target, difficulty_of, fits_level, is_of_level, last_level,
-}
+import ./levels { Level, difficulty_of, fits_level, is_of_level, last_level }
+import ./lock_search { deal_with_target }
 import ./puzzle { Puzzle }
 import ./rows { Row }
 

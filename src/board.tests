@@ -1,5 +1,6 @@
 import random
 import ./automaton { Automaton }
+import ./dealer
 import ./levels { Level, last_level }
 import ./model { bits, picture }
 import ./puzzle { Puzzle }
@@ -65,7 +66,7 @@ test "the board shows the plain version's generations, colors and marks" (
   fan_depth: u8,
 ) {
   var rng = random.new(seed)
-  var game = Game(levels.deal(level, edit rng))
+  var game = Game(dealer.deal(level, edit rng))
   var plain = plain_game(game.puzzle)
   for column in 0..game.puzzle.automaton.width {
     if is_on(flips, column) {

@@ -8,7 +8,8 @@ import terminal
 import extra/term_ui as ui
 import ./app { App, seed_or_random }
 import ./autosave { Autosave, Refusal }
-import ./levels { Level, Misfit, difficulty_of, last_level }
+import ./levels { Level, difficulty_of, last_level }
+import ./lock_search { Misfit }
 import ./named_target { Mistake }
 import ./save_file { SaveFile }
 import ./view

@@ -4,7 +4,7 @@ import bytes { Bytes }
 import random { Rng }
 import ./dealer { deal, deal_another }
 import ./game { Game, SavedGame, max_saved_flips }
-import ./levels { Level, difficulty_of, fits_level, is_of_level, last_level }
+import ./levels { Level, difficulty_of, is_of_level_by_search, is_of_level, last_level }
 import ./lock_search { deal_with_target }
 import ./puzzle { Puzzle }
 import ./rows { Row }
@@ -106,7 +106,7 @@ pub fn App.restore(saved: SavedApp) -> App? {
   var games = List<Game>()
   for at in 0..last_level {
     game = try Game.restore(difficulty_of(at + 1).automaton, saved.games[at])
-    if not fits_level(game.puzzle, at + 1) { return none }
+    if not is_of_level_by_search(game.puzzle, at + 1) { return none }
     games.push(game)
   }
 

@@ -3,7 +3,7 @@ import random { Rng }
 import ./hints { nearest_solution }
 import ./levels { Difficulty, Level, difficulty_of, is_of_level }
 import ./puzzle { Puzzle }
-import ./rows { Row, all_on, distance, flipped, is_on }
+import ./rows { Row, distance, fits_in, flipped, is_on }
 
 pub fn deal(level: Level, edit rng: Rng) -> Puzzle {
   claim is_of_level(result, level)
@@ -32,7 +32,7 @@ fn random_puzzle(difficulty: Difficulty, edit rng: Rng) -> Puzzle {
   require difficulty.locks <= difficulty.automaton.width
   claim result.automaton == difficulty.automaton
   claim result.locked.count_ones() == difficulty.locks
-  claim (result.locked & ~all_on(difficulty.automaton.width)) == 0
+  claim fits_in(result.locked, difficulty.automaton.width)
 
   width = difficulty.automaton.width
   columns = rng.sample(List.filled_by(width, at => at), difficulty.locks)
@@ -40,7 +40,7 @@ fn random_puzzle(difficulty: Difficulty, edit rng: Rng) -> Puzzle {
 
   var locked: Row = 0
   for at, column in columns {
-    invariant locked.count_ones() == at and (locked & ~all_on(width)) == 0
+    invariant locked.count_ones() == at and fits_in(locked, width)
 
     // A sample has no repeats, so no flip undoes an earlier one.
     invariant every later in at..columns.size { not is_on(locked, columns[later]) }

@@ -1,4 +1,5 @@
 import ./levels { last_level }
+import ./rows { all_on }
 
 test "every level deals a puzzle of its own size, with its locks on the board" (seed: u32) {
   var rng = random.new(seed)

@@ -2,7 +2,7 @@
 import ./automaton { Automaton, Generations, Rule }
 import ./hints { nearest_solution }
 import ./puzzle { Puzzle }
-import ./rows { Row, Width, all_on, distance }
+import ./rows { Row, Width, all_on, distance, fits_in }
 
 pub const last_level = 12
 pub type Level = Int where 1 <= it <= last_level
@@ -41,14 +41,20 @@ pub spec fn is_of_level(puzzle: Puzzle, level: Level) -> Bool {
   difficulty = difficulty_of(level)
   puzzle.automaton == difficulty.automaton
     and puzzle.locked.count_ones() == difficulty.locks
-    and (puzzle.locked & ~all_on(difficulty.automaton.width)) == 0
-    and every solution: Row {
-      if puzzle.is_solution(solution) { distance(puzzle.opening, solution) >= difficulty.min_flips }
-    }
+    and fits_in(puzzle.locked, difficulty.automaton.width)
+    and takes_at_least(puzzle, difficulty.min_flips)
 }
 
-// Tests a puzzle that didn't come from the dealer.
-pub fn fits_level(puzzle: Puzzle, level: Level) -> Bool {
+// No solution is fewer than this many flips from the opening row.
+pub spec fn takes_at_least(puzzle: Puzzle, flips: Int) -> Bool {
+  every solution: Row {
+    if puzzle.is_solution(solution) { distance(puzzle.opening, solution) >= flips }
+  }
+}
+
+// Works out `is_of_level` as the program runs, for a puzzle that didn't come from the dealer. The
+// two are written out separately, so that the claim can catch a slip in either.
+pub fn is_of_level_by_search(puzzle: Puzzle, level: Level) -> Bool {
   claim never panics
   claim result == is_of_level(puzzle, level)
 

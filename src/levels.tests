@@ -24,14 +24,19 @@ test "a dealt puzzle fits its own level, and no other" {
   level = each(1..=last_level)
   var rng = random.new(1)
   puzzle = deal(level, edit rng)
-  for other in 1..=last_level { expect fits_level(puzzle, other) == (other == level) }
+  for other in 1..=last_level {
+    expect is_of_level_by_search(puzzle, other) == (other == level)
+  }
 }
 
 test "a puzzle doesn't fit if it's too easy, or its locks are too few, too many or off the board" {
   var rng = random.new(1)
   dealt = deal(5, edit rng)
   solution = nearest_solution(dealt, dealt.opening)
-  expect fits_level(Puzzle(dealt.automaton, solution, dealt.locked), 5)
-  expect not fits_level(Puzzle(dealt.automaton, solution, locked: each(0, 0b11, 1 << 10)), 5)
-  expect not fits_level(Puzzle(dealt.automaton, each(0, 0b11), dealt.locked), 5)
+  expect is_of_level_by_search(Puzzle(dealt.automaton, solution, dealt.locked), 5)
+  expect not is_of_level_by_search(
+    Puzzle(dealt.automaton, solution, locked: each(0, 0b11, 1 << 10)),
+    5,
+  )
+  expect not is_of_level_by_search(Puzzle(dealt.automaton, each(0, 0b11), dealt.locked), 5)
 }

@@ -1,9 +1,9 @@
 // Searches for locks that make a named target a puzzle of its level.
 import random { Rng }
 import ./automaton { Automaton }
-import ./levels { Difficulty, Level, difficulty_of, is_of_level }
+import ./levels { Difficulty, Level, difficulty_of, is_of_level, takes_at_least }
 import ./puzzle { Puzzle }
-import ./rows { Row, all_on, all_rows, distance, fits_in }
+import ./rows { Row, all_rows, distance, fits_in }
 
 // Why no puzzle of a level has some target.
 pub type Misfit = unreachable | too_easy
@@ -42,22 +42,29 @@ pub fn deal_with_target(level: Level, target: Row, edit rng: Rng) -> Puzzle {
 // Sets the locked cells as they are in one of the solutions, so that no solution is too near.
 fn lock_cells(difficulty: Difficulty, target: Row, solutions: [Row], locked: Row) -> Puzzle? {
   proved require are_rows_that_reach(solutions, difficulty.automaton, target)
-  claim if result is some(puzzle) { is_hard_enough(puzzle, difficulty, target, locked) }
+  claim if result is some(puzzle) {
+    is_made_of(puzzle, difficulty.automaton, target, locked)
+      and takes_at_least(puzzle, difficulty.min_flips)
+  }
+
   claim every met: Puzzle {
-    if is_hard_enough(met, difficulty, target, locked) { result is not none }
+    if is_made_of(met, difficulty.automaton, target, locked)
+        and takes_at_least(met, difficulty.min_flips) {
+      result is not none
+    }
   } by {
     solutions_of(met, solutions)
   }
 
   for at, solution in solutions {
     invariant every earlier in solutions[..at] {
-      not is_far_from_all(earlier & locked, locked, solutions, difficulty.min_flips)
+      not takes_at_least_among(solutions, earlier & locked, locked, difficulty.min_flips)
     }
 
-    if is_far_from_all(solution & locked, locked, solutions, difficulty.min_flips) {
+    if takes_at_least_among(solutions, solution & locked, locked, difficulty.min_flips) {
       puzzle = Puzzle(difficulty.automaton, solution, locked)
       prove solutions.has(solution)
-      prove (solution & all_on(difficulty.automaton.width)) == solution
+      prove fits_in(solution, difficulty.automaton.width)
       proof solutions_of(puzzle, solutions)
       return puzzle
     }
@@ -66,17 +73,14 @@ fn lock_cells(difficulty: Difficulty, target: Row, solutions: [Row], locked: Row
   none
 }
 
-fn is_far_from_all(opening: Row, locked: Row, solutions: [Row], min_flips: Int) -> Bool {
-  solutions.all(row => (row & locked) != opening or distance(opening, row) >= min_flips)
+// Works out `takes_at_least` for a puzzle that hasn't been made yet, from the rows that reach its
+// target. Those that differ in a locked cell don't count.
+fn takes_at_least_among(solutions: [Row], opening: Row, locked: Row, flips: Int) -> Bool {
+  solutions.all(row => (row & locked) != opening or distance(opening, row) >= flips)
 }
 
-spec fn is_hard_enough(puzzle: Puzzle, difficulty: Difficulty, target: Row, locked: Row) -> Bool {
-  puzzle.automaton == difficulty.automaton
-    and puzzle.target == target
-    and puzzle.locked == locked
-    and every solution: Row {
-      if puzzle.is_solution(solution) { distance(puzzle.opening, solution) >= difficulty.min_flips }
-    }
+spec fn is_made_of(puzzle: Puzzle, automaton: Automaton, target: Row, locked: Row) -> Bool {
+  puzzle.automaton == automaton and puzzle.target == target and puzzle.locked == locked
 }
 
 // A puzzle's solutions are the rows that reach its target and agree with its locked cells.

@@ -1,6 +1,7 @@
 import ./dealer { deal }
-import ./levels { fits_level, last_level }
+import ./levels { is_of_level_by_search, last_level }
 import ./model { bits, picture }
+import ./rows { all_on }
 
 fn expect_dealt_as_in_model(level: Level, target: Row) {
   Difficulty { automaton, locks, min_flips } = difficulty_of(level)
@@ -13,7 +14,7 @@ fn expect_dealt_as_in_model(level: Level, target: Row) {
     }
     some(_) => {
       puzzle = deal_with_target(level, target, edit rng)
-      expect puzzle.target == target and fits_level(puzzle, level)
+      expect puzzle.target == target and is_of_level_by_search(puzzle, level)
     }
   }
 }
@@ -35,7 +36,7 @@ test "a target that was dealt can be named, whatever the seed" (dealt_from: u32,
   for level in 1..=last_level {
     target = deal(level, edit dealer_rng).target
     puzzle = deal_with_target(level, target, edit rng)
-    expect puzzle.target == target and fits_level(puzzle, level)
+    expect puzzle.target == target and is_of_level_by_search(puzzle, level)
   }
 }
 
@@ -43,7 +44,7 @@ test "an empty target is dealt only where locks keep it from being solved alread
   var rng = random.new(1)
   expect deal_with_target(1, 0, edit rng) fails :too_easy
   puzzle = deal_with_target(11, 0, edit rng)
-  expect puzzle.opening != 0 and fits_level(puzzle, 11)
+  expect puzzle.opening != 0 and is_of_level_by_search(puzzle, 11)
 }
 
 test "the locks for a named target vary with the seed" {

@@ -1,19 +1,24 @@
 // Finds the player's nearest solution, and a flip that leads toward it.
 import ./puzzle { Puzzle }
-import ./rows { Column, Row, all_on, distance, flipped, is_on }
+import ./rows { Column, Row, distance, fits_in, flipped, is_on, row_count }
 
 // `flips_left` includes the flip in `column`.
 pub data Hint { column: Column, flips_left: Int }
 
-// Tries every row, since a rule can't be run backward.
+// Tries every row of the puzzle's width, since a rule can't be run backward.
 pub fn nearest_solution(puzzle: Puzzle, row: Row) -> Row {
   claim puzzle.is_solution(result)
   claim every other: Row {
     if puzzle.is_solution(other) { distance(row, result) <= distance(row, other) }
   }
 
+  // No wider row is a solution.
+  prove every other: Row {
+    if puzzle.is_solution(other) { fits_in(other, puzzle.automaton.width) }
+  }
+
   var nearest: Row? = none
-  for number in 0..Int(u16.max_value()) + 1 {
+  for number in 0..row_count(puzzle.automaton.width) {
     invariant if nearest is some(best) { puzzle.is_solution(best) }
     invariant every other: Row {
       if other < number and puzzle.is_solution(other) {

@@ -1,6 +1,6 @@
 // A target for an automaton to reach, and the cells of the starting row that can't be changed.
 import ./automaton { Automaton }
-import ./rows { Column, Row, all_on, is_on, max_width }
+import ./rows { Column, Row, all_on, fits_in, is_on, max_width, row_count }
 
 pub type Puzzle {
   pub readonly automaton: Automaton,
@@ -31,11 +31,11 @@ pub fn Puzzle.restore(automaton: Automaton, target: Row, locked: Row, opening: R
   // The loop tries every row that such a puzzle allows.
   prove every puzzle: Puzzle, row: Row {
     if puzzle.has_parts(automaton, target, locked, opening) and puzzle.allows(row) {
-      row <= all_on(automaton.width) and (row & locked) == opening
+      fits_in(row, automaton.width) and (row & locked) == opening
     }
   }
 
-  for number in 0..Int(all_on(automaton.width)) + 1 {
+  for number in 0..row_count(automaton.width) {
     row = u16(number)
     if (row & locked) == opening and automaton.outcome(row) == target {
       return Puzzle(automaton, row, locked)

@@ -26,13 +26,18 @@ pub fn all_on(width: Width) -> Row {
 
 pub spec fn fits_in(row: Row, width: Width) -> Bool { (row & ~all_on(width)) == 0 }
 
+// The rows of a width are the numbers below this, so a search walks `0..row_count(width)`.
+pub fn row_count(width: Width) -> Int {
+  claim 0 < result <= 1 << max_width
+  claim every row: Row { fits_in(row, width) == (row < result) }
+
+  Int(all_on(width)) + 1
+}
+
 pub fn all_rows(width: Width) -> List<Row> {
   claim every row: Row { result.has(row) == fits_in(row, width) }
 
-  rows = List.filled_by(Int(all_on(width)) + 1, number => u16(number))
-  prove every row: Row { fits_in(row, width) == (row <= all_on(width)) }
-
-  rows
+  List.filled_by(row_count(width), number => u16(number))
 }
 
 // Returns how many flips it takes to turn one row into the other.

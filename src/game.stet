@@ -16,13 +16,11 @@ pub type Game {
   pub readonly flips_made: Int = 0,
   pub readonly hints_taken: Int = 0,
 }
-  // Locked cells never change.
-  claim (@row & @puzzle.locked) == (@puzzle.opening & @puzzle.locked)
+  // Locked cells never change, and no cell beyond the edge is ever on.
   claim @puzzle.allows(@row)
   claim @cursor < @puzzle.automaton.width
   claim 0 <= @fan_depth <= @puzzle.automaton.generations
-  // The row never changes without a flip being counted.
-  claim @flips_made > 0 or (@flips_made == 0 and @row == @puzzle.opening)
+  // The row never changes without a flip being counted, and the count fits the rows.
   claim could_flips_lead_to(@puzzle, @previous_row, @row, @flips_made)
   // At most one hint is counted for each row that the player has had.
   claim Int(@hint is not none) <= @hints_taken <= @flips_made + Int(@hint is not none)
@@ -99,14 +97,20 @@ pub fn Game.restore(automaton: Automaton, saved: SavedGame) -> Game? {
 
 // Returns whether this many flips could end with one from `previous_row` to `row`.
 fn could_flips_lead_to(puzzle: Puzzle, previous_row: Row, row: Row, flips: Int) -> Bool {
+  // Game's claim is only as strong as this function, so this pins down what the player relies on.
+  claim if result { flips > 0 or (flips == 0 and row == puzzle.opening) }
+
   if flips <= 0 {
     return flips == 0 and row == puzzle.opening and previous_row == row
   }
 
+  // The last flip changed one cell, in a row that hadn't won yet.
   puzzle.allows(previous_row)
     and not puzzle.is_reached_by(previous_row)
     and distance(previous_row, row) == 1
+    // The flips before it were enough to reach that row from the opening.
     and distance(puzzle.opening, previous_row) < flips
+    // Each flip goes one step toward the opening or away from it, so any spare ones come in pairs.
     and distance(puzzle.opening, row) % 2 == flips % 2
 }
 

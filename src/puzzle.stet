@@ -65,6 +65,9 @@ pub fn Puzzle.allows(self, row: Row) -> Bool {
     @can_flip(column) or is_on(row, column) == is_on(@opening, column)
   }
 
+  // No locked cell differs, whatever `can_flip` says.
+  claim if result { (row & @locked) == (@opening & @locked) }
+
   ((row ^ @opening) & (@locked | ~all_on(@automaton.width))) == 0
 }
 

@@ -8,9 +8,7 @@ import terminal
 import extra/term_ui as ui
 import ./app { App, seed_or_random }
 import ./autosave { Autosave, Refusal }
-import ./levels { Level, difficulty_of, last_level }
-import ./lock_search { Misfit }
-import ./named_target { Mistake }
+import ./named_target
 import ./save_file { SaveFile }
 import ./view
 
@@ -87,33 +85,11 @@ fn play_saved(path: Path, seed: Int?) -> u8 {
 fn play_throwaway(take app: App) -> u8 { play(app, save: _ => true).exit_code }
 
 fn play_target(text: Str, seed: Int?) -> u8 {
-  target = named_target.parse(text) catch e { return usage_error(describe_mistake(e)) }
-  app = App.with_target(seed_or_random(seed), target.level, target.row) catch e {
-    return usage_error(describe_misfit(e, target.level))
+  app = named_target.open(text, seed_or_random(seed)) catch e {
+    return cli.report(cli.invalid("starting-row", e.message()))
   }
 
   play_throwaway(app)
-}
-
-fn usage_error(message: LogLine) -> u8 { cli.report(cli.invalid("starting-row", message)) }
-
-fn describe_mistake(mistake: Mistake) -> LogLine {
-  match mistake {
-    :no_colon => "--target needs a colon between N and ROW, as in 3:11111101"
-    :bad_level => "--target needs a puzzle's number from 1 to {last_level} before the colon"
-    :bad_cell => "--target needs a row of only 0s and 1s after the colon"
-    :wrong_length(level) => {
-      "--target needs {difficulty_of(level).automaton.width} cells for puzzle {level}"
-    }
-  }
-}
-
-fn describe_misfit(misfit: Misfit, level: Level) -> LogLine {
-  flips = difficulty_of(level).min_flips
-  match misfit {
-    :unreachable => "--target can't be reached from any starting row in puzzle {level}"
-    :too_easy => "--target is too easy for puzzle {level}, which must take at least {flips} flips"
-  }
 }
 
 fn report(path: Path, refusal: Refusal) -> u8 {

@@ -3,8 +3,9 @@ import cli
 import io
 import screen_io { ScreenIo }
 import settings
-import system { unquoted_line }
-import terminal
+import system { FsError, unquoted_line }
+import terminal { NoTerminal }
+import unix { SignalKind }
 import extra/term_ui as ui
 import ./app { App, seed_or_random }
 import ./autosave { Autosave, Refusal }
@@ -37,15 +38,17 @@ Options is cli.Cli { save as "--save FILE", target as "--target N:ROW" }
 // How long the program has to finish after a signal such as SIGTERM.
 const time_to_stop = 5s
 
-table Ending  | exit_code: u8 {
-  quit        | 0
-  ctrl_c      | 130  // as a shell reports it
-  signal      | 130  // The program exits by the signal instead.
-  no_terminal | 1
+type Ending = quit | ctrl_c | signal(SignalKind)
+
+// These are the codes that a shell reports.
+table exit_code(ending: Ending) -> u8 {
+  :quit         => 0
+  :ctrl_c       => 130
+  :signal(kind) => kind.exit_code()
 }
 
 // Takes over the terminal, runs the view until it ends, and then puts the terminal back.
-fn run_on_screen(edit app: App, save: concurrent fn(App) -> Bool) -> Ending {
+fn play(take app: App, save: concurrent fn(App) -> Bool) -> Ending {
   (ending, received) = terminal.full_screen(time_to_stop, screen => with ScreenIo = screen.io() {
     options = ui.Options { uses_mouse: false }
     ui.run(edit app, options, (edit draft, edit provider) => with ui.View = edit provider {
@@ -57,15 +60,16 @@ fn run_on_screen(edit app: App, save: concurrent fn(App) -> Bool) -> Ending {
   if received is some(signal) { Signals.exit_with_signal(signal) }
   match ending {
     :quit => :quit
-    :interrupted => if received is none { :ctrl_c } else { :signal }
+    :interrupted => if received is some(signal) { :signal(signal) } else { :ctrl_c }
   }
 }
 
-fn play(take app: App, save: concurrent fn(App) -> Bool) -> Ending {
-  run_on_screen(edit app, save) catch e {
-    _ = io.report(1, "starting-row: can't use the terminal: {e}")
-    :no_terminal
-  }
+// Fails as `play` would, unless both the input and the output are a terminal.
+fn check_terminal() {
+  if Terminal.is_terminal(:input) and Terminal.is_terminal(:output) { return }
+
+  // The library has more than one reason to refuse the screen, so ask it which applies.
+  _ = terminal.full_screen(time_to_stop, _ => {})
 }
 
 fn play_saved(path: Path, seed: Int?) -> u8 {
@@ -75,14 +79,14 @@ fn play_saved(path: Path, seed: Int?) -> u8 {
     match ending {
       :quit => autosave.finish()
       :ctrl_c => autosave.finish() catch e { _ = report(path, e) }  // It keeps its own exit code.
-      :signal | :no_terminal => {}
+      :signal(_) => {}
     }
 
-    ending.exit_code
+    exit_code(ending)
   }
 }
 
-fn play_throwaway(take app: App) -> u8 { play(app, save: _ => true).exit_code }
+fn play_throwaway(take app: App) -> u8 { exit_code(play(app, save: _ => true)) }
 
 fn play_target(text: Str, seed: Int?) -> u8 {
   app = named_target.open(text, seed_or_random(seed)) catch e {
@@ -107,6 +111,16 @@ fn save_path(options: Options) -> Path? {
   options.save?.path() else settings.path("HOME/.starting-row")
 }
 
+fn play_chosen_game(options: Options) -> u8 {
+  if options.target is some(target) { return play_target(target, options.seed) }
+  if options.seed is some(seed) and options.save is none { return play_throwaway(App(seed)) }
+
+  check_terminal()  // With no terminal, no file should be touched.
+  path =
+    save_path(options) else return io.report(1, "starting-row: HOME isn't set, so give --save FILE")
+  play_saved(path, options.seed) catch Refusal(refusal) { report(path, refusal) }
+}
+
 fn main() -> u8 {
   // With --target, no saved game is ever opened.
   claim before SaveFile.open(_, _) {
@@ -114,14 +128,10 @@ fn main() -> u8 {
   }
 
   options = cli.read<Options>("starting-row") catch e { return cli.report(e) }
-  if options.target is some(target) { return play_target(target, options.seed) }
-
-  // With no terminal, `play` only reports that, so no file should be touched first.
-  has_terminal = Terminal.is_terminal(:input) and Terminal.is_terminal(:output)
-  is_throwaway = options.seed is not none and options.save is none
-  if is_throwaway or not has_terminal { return play_throwaway(App(seed_or_random(options.seed))) }
-
-  path =
-    save_path(options) else return io.report(1, "starting-row: HOME isn't set, so give --save FILE")
-  play_saved(path, options.seed) catch e { report(path, e) }
+  play_chosen_game(options) catch e {
+    match e {
+      NoTerminal(_) | FsError(_) => io.report(1, "starting-row: can't use the terminal: {e}")
+      settings.Invalid(bad_home) => fail bad_home
+    }
+  }
 }

@@ -22,9 +22,9 @@
 ### Puzzles and hints
 - Any puzzle can be played at any time. After the last comes the first.
 - A puzzle opens with all its unlocked cells off, at least 2 flips from a solution at the first level and 5 at the last.
-- A solved puzzle takes no more flips. A restart or a new deal resets the counts of flips and hints, and can't be undone.
+- A solved puzzle takes no more flips. A restart keeps the puzzle, even a named target. Like a new deal, it resets the counts of flips and hints, and can't be undone.
 - A new deal may bring back an earlier target, so long as it isn't the one that it replaces.
-- A hint names the leftmost cell that differs from a nearest solution. It goes by flips, so following it can turn more cells red for a while. It's counted once, however often I ask for it or see it before the next flip.
+- A hint names the leftmost cell that differs from a nearest solution, gives the exact number of flips to it, and flips nothing. It goes by flips, so following it can turn more cells red for a while. It's counted once, however often I ask for it or see it before the next flip.
 - The cursor stops at the ends of the row, and can rest on a locked cell.
 - The status line shows the first of these that applies: a question, a win, that the cursor's cell is locked, a hint, and the count of misses.
 - A flip's yellow highlight spreads only while its puzzle is on the screen.
@@ -36,7 +36,8 @@
 - y answers yes, and does nothing if there's no question. q and Ctrl-C still quit, which turns the question down. Any other key only takes it away, and so do Esc and a key within 50 ms of it, which are read as that key with Alt. But the question waits through Ctrl-Z, a terminal that's too small, pasted text, and a key that the terminal library can't name, such as the keypad's 5 with Num Lock off.
 
 ### Saves
-- A highlight comes back fully spread.
+- A change is saved before it's shown. A kill, a power cut or a failing disk during a save leaves the game from just before that change or just after it.
+- The puzzle on the screen, each cursor and any hint come back too. A highlight comes back fully spread.
 - Only a change to what comes back is saved, or tries a failed save again. A spreading highlight, a question and a key that does nothing aren't such changes.
 - A signal, even SIGINT, ends the program with no last try, no check and no message of the game's own.
 - The file has a checksum, so an edit makes it damaged even if the rules would allow the result. So does a count of more than 2^62 flips, which no play can reach.
@@ -49,6 +50,7 @@
 
 ### Named targets
 - A target is too easy if every choice of locks leaves it already solved, or nearer to a solution than its level allows. Whether a target is refused doesn't depend on the seed.
-- Its locks needn't be those that it had when I met it, even with the same seed.
+- Any target that I've met in puzzle N is accepted for it. With `--seed` it gets the same locks each time, but they needn't be those that it had when I met it.
 - Naming a target has no effect on what a seed deals later, except that d never repeats the target that it replaces.
-- N is decimal digits, with no sign or spaces. If `--target` is given twice, the last one counts.
+- A named target doesn't need HOME.
+- N is from 1 to 12, in decimal digits with no sign or spaces. If `--target` is given twice, the last one counts.

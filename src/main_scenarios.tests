@@ -4,11 +4,14 @@ import server/scenarios { start_command }
 import ./keys { right }
 import ./running { Run, in_empty_folder, meanwhile }
 
+const readme: [u8] = embed "../README.md"
+
 test "the example in README.md plays as shown" with scenarios {
   in_empty_folder(() => {
     run = Run("--seed 7")
     run.press("{right}{right} ")
     expect run.status().starts_with("3 cells miss the target.")
+    expect readme.contains(run.frame().text().lines().map(line => line.trim_end()).join("\n"))
     run.press("{right} ")
     expect run.status() == "Solved in 2 flips with 0 hints. Press n for the next puzzle."
     expect run.leave("q") == (0, "")

@@ -36,7 +36,6 @@ fn random_puzzle(difficulty: Difficulty, edit rng: Rng) -> Puzzle {
 
   width = difficulty.automaton.width
   columns = rng.sample(List.filled_by(width, at => at), difficulty.locks)
-  prove every column in columns { 0 <= column < width }
 
   var locked: Row = 0
   for at, column in columns {

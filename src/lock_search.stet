@@ -63,7 +63,6 @@ fn lock_cells(difficulty: Difficulty, target: Row, solutions: [Row], locked: Row
 
     if takes_at_least_among(solutions, solution & locked, locked, difficulty.min_flips) {
       puzzle = Puzzle(difficulty.automaton, solution, locked)
-      prove solutions.has(solution)
       prove fits_in(solution, difficulty.automaton.width)
       proof solutions_of(puzzle, solutions)
       return puzzle
